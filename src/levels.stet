@@ -2,10 +2,12 @@
 import json { Json }
 import server/http { Request, Response, Staff }
 import server/verbs { Verbs }
+import ./paging { Page, Wanted }
 import ./play { StateId }
 import ./state { database, IntendedMoves, Name, Revision, RevisionKey }
 
 pub fn add_routes(edit router: http.Router<Text>) {
+  router.read("GET /levels", list)
   router.write("PUT /levels/:level/revisions/:revision", declare)
 }
 
@@ -35,5 +37,12 @@ fn declare(
     row = Revision { start: design.start, intended_moves: design.intended_moves }
     state.revisions.put(key, row)
     http.json_of(status, describe(key, row))
+  })
+}
+
+fn list(_: Staff<Text>, request: Request, wanted: Wanted) -> Page<RevisionReply> {
+  database.read(request, state => {
+    page = state.revisions.all().page(wanted.from, wanted.limit, (key, row) => describe(key, row))
+    Page { items: page.items, next: page.next }
   })
 }

@@ -3,8 +3,12 @@ import server/saved_state { Tx }
 import server/store
 import ./play { StateId }
 
-// The lowest of server/members' roles that may design levels.
-pub const designer_role = 1
+// `rank` is the role as server/members stores it. Each role includes those of lower rank.
+pub table Role | rank: Int {
+  tester       | 0
+  designer     | 1
+  admin        | 2
+}
 
 // The name of a level or a revision, which can go in a path as it is.
 pub type Name = Text
@@ -34,7 +38,8 @@ pub State is saved_state.Stored {
   fn rules(before: State, after: State, edit tx: Tx) {
     State { revisions } = after  // A new table won't compile until it's listed here.
 
-    by_designer = revisions.all_changes(before.revisions, (_, _, _) => tx.role >= designer_role)
+    by_designer =
+      revisions.all_changes(before.revisions, (_, _, _) => tx.role >= Role.designer.rank)
     tx.guard_rule("only a designer changes a revision", by_designer)
   }
 }
