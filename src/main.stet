@@ -8,14 +8,21 @@ import server/auth
 import server/config
 import server/http
 import server/members
+import server/private_rows
 import server/saved_state
+import ./access
 import ./accounts
+import ./attempts
 import ./levels
 import ./state { database, Role }
+
+// No route can look inside an attempt but through this function, whose claim says for whom.
+claim never uses private_rows.read_as except [access.Viewer.read]
 
 fn add_routes(edit router: http.Router<Text>) {
   accounts.add_routes(edit router)
   levels.add_routes(edit router)
+  attempts.add_routes(edit router)
   router.health("/healthz", () => true)
 }
 

@@ -1,6 +1,9 @@
 // These tests run the real server on a simulated network, disk and clock.
 import json
+import server/access_test { Customer }
+import server/request_search
 import server/scenarios { Reply, TestClient, anonymous, as_user, kill, start }
+import server/two_worlds
 
 const r1 = "/levels/twelve/revisions/r1"
 const r2 = "/levels/twelve/revisions/r2"
@@ -81,5 +84,78 @@ test "a revision needs a plain name, a start and a length" with scenarios {
     expect boss.put("/levels/a%20b/revisions/r1", four_moves).status() == 404
     expect boss.put(r1, `{"start":"","intended_moves":4}`).status() == 400
     expect boss.put(r1, `{"start":"s","intended_moves":0}`).status() == 400
+  })
+}
+
+// Starts a server on which level twelve has two revisions.
+fn with_level(scenario: fn()) {
+  with_server(() => {
+    boss = log_in("boss")
+    for path in [r1, r2] { expect boss.put(path, four_moves).status() == 201 }
+    scenario()
+  })
+}
+
+// Begins an attempt at level twelve, and returns its path.
+fn begin(player: TestClient, revision: Str = "r1") -> Text {
+  body = json.object().put("level", "twelve").put("revision", revision).finish()
+  "/attempts/{player.post("/attempts", body).text_at("id")}"
+}
+
+test "an attempt begins at the start of a declared revision, which then can't move" with scenarios {
+  with_level(() => {
+    (boss, ann) = (log_in("boss"), new_member("ann", "tester"))
+    expect ann.post("/attempts", `{"level":"twelve","revision":"r3"}`).status() == 404
+    expect ann.get(begin(ann)).text_at("state") == "s"
+
+    expect boss.put(r1, `{"start":"t","intended_moves":4}`).status() == 409
+    expect boss.put(r2, `{"start":"t","intended_moves":4}`).status() == 200
+  })
+}
+
+test "a tester sees only their own attempts, and a designer sees everyone's" with scenarios {
+  with_level(() => {
+    (ann, bo) = (new_member("ann", "tester"), new_member("bo", "tester"))
+    dee = new_member("dee", "designer")
+    (anns, bos) = (begin(ann), begin(bo, "r2"))
+    expect bo.get(anns).status() == 404 and dee.get(anns).status() == 200
+    expect bo.get("/attempts").json_at("items") == "[{bo.get(bos).body}]"
+    expect dee.get("/attempts").int_at("items.size") == 2
+    expect dee.get("/attempts?level=twelve&revision=r1").json_at("items")
+      == "[{ann.get(anns).body}]"
+    expect dee.get("/attempts?level=one").int_at("items.size") == 0
+  })
+}
+
+// Creates one tester. The next three tests find each route by themselves. If one of them can't make
+// a request work, send that route one here.
+fn set_up_tester(name: Str) -> Customer {
+  (tester, spare, boss) = (new_member(name, "tester"), log_in(name), log_in("boss"))
+  _ = begin(tester)
+  Customer {
+    people: [tester],
+    leavers: [(spare, spare.new_request("POST", "/logout", ""))],
+    staff: [boss],
+    staff_only: ["/levels/*", "/members/*"],
+  }
+}
+
+test "each route keeps testers apart" with scenarios {
+  set_time_limit(5m)
+  access_test.run(with_level, set_up_tester)
+}
+
+test "no sequence of requests breaks a rule" (seed: request_search.Seed) with scenarios {
+  request_search.run(with_level, seed, set_up_tester)
+}
+
+test "no other tester can tell that Ann has played" with scenarios {
+  two_worlds.run(with_level, worlds => {
+    (ann, bo) = (set_up_tester("ann").people[0], set_up_tester("bo").people[0])
+    _ = worlds.secretly(
+      owner: ann,
+      outsiders: [bo, anonymous()],
+      () => ann.post("/attempts", `{"level":"twelve","revision":"r1"}`),
+    )
   })
 }

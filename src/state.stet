@@ -1,7 +1,8 @@
 // The stored data, and the rules that every change to it follows.
+import server/private_rows { Private }
 import server/saved_state { Tx }
 import server/store
-import ./play { StateId }
+import ./play { Outcome, Progress, StateId }
 
 // `rank` is the role as server/members stores it. Each role includes those of lower rank.
 pub table Role | rank: Int {
@@ -26,7 +27,32 @@ pub type RevisionKey = (Text, Text)
 pub type IntendedMoves = Int where 1 <= it <= 10_000
 pub data Revision { start: StateId, intended_moves: IntendedMoves }
 
-pub type State { pub revisions: store.Table<RevisionKey, Revision> = store.Table() }
+// One sitting at one revision. Its player is the owner of its `Private` row.
+pub data Attempt {
+  revision: RevisionKey,
+  progress: Progress,
+  started_at: Moment,
+  last_heard_at: Moment,
+}
+
+pub fn Attempt.outcome(self, now: Moment) -> Outcome {
+  @progress.outcome_after(now - @last_heard_at)
+}
+
+pub data AttemptIndexes { player: store.Index<Text>, revision: store.Index<RevisionKey> }
+
+pub AttemptIndexes is store.Indexes<Text, Private<Attempt>> {
+  fn add_keys(edit self, _id: Text, stored: Private<Attempt>) {
+    @player.add(stored.owner)
+    @revision.add(stored.read_for_index(@revision).revision)
+  }
+}
+
+pub type State {
+  pub revisions: store.Table<RevisionKey, Revision> = store.Table(),
+  pub attempts: store.Table<Text, Private<Attempt>, store.InMemory, AttemptIndexes> = store.Table(),
+}
+
 pub State is store.Tables
 
 pub const database = saved_state.Database<State>.new()
@@ -36,10 +62,32 @@ pub State is saved_state.Stored {
 
   // This runs after every change. If a rule is broken, nothing is saved.
   fn rules(before: State, after: State, edit tx: Tx) {
-    State { revisions } = after  // A new table won't compile until it's listed here.
+    State { revisions, attempts } = after  // A new table won't compile until it's listed here.
 
     by_designer =
       revisions.all_changes(before.revisions, (_, _, _) => tx.role >= Role.designer.rank)
     tx.guard_rule("only a designer changes a revision", by_designer)
+
+    start_is_kept = revisions.all_changes(before.revisions, (key, old_row, new_row) => {
+      old_row?.start == new_row?.start or attempts.count_by(it => it.revision, key) == 0
+    })
+
+    tx.guard_rule(
+      "a revision that has been played keeps its start",
+      start_is_kept,
+      message: "This revision has attempts, so declare a new one to change its start.",
+    )
+
+    own_attempts = attempts.all_changes(before.attempts, (_, old_row, new_row) => {
+      (old_row is none or old_row?.owner == tx.user_id) and new_row?.owner == tx.user_id
+    })
+
+    tx.guard_rule("only its player writes an attempt", own_attempts)
+
+    tx.guard_rule(
+      "a player has at most 20,000 attempts",
+      attempts.count_by(it => it.player, tx.user_id) <= 20_000,
+      message: "You have too many attempts.",
+    )
   }
 }

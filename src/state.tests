@@ -4,7 +4,19 @@
 fn sample_state() -> State {
   var state = State {}
   state.revisions.put(("twelve", "r1"), Revision { start: "s", intended_moves: 4 })
+  put_attempt(edit state, "1", "ann")
   state
+}
+
+fn put_attempt(edit state: State, id: Str, player: Str) {
+  attempt = Attempt {
+    revision: ("twelve", "r1"),
+    progress: Progress { state: "s" },
+    started_at: Moment.epoch(),
+    last_heard_at: Moment.epoch(),
+  }
+
+  state.attempts.put(id, Private(player, attempt))
 }
 
 // Returns whether the rules let this member make this edit to the sample. Only "dee" is a designer.
@@ -22,4 +34,25 @@ test "only a designer changes a revision" {
   key: RevisionKey = ("twelve", each("r1", "r2"))
   expect is_allowed("dee", state => state.revisions.put(key, revision))
   expect not is_allowed("ann", state => state.revisions.put(key, revision))
+}
+
+test "a revision that has been played keeps its start" {
+  revision = Revision { start: "t", intended_moves: 4 }
+  expect not is_allowed("dee", state => state.revisions.put(("twelve", "r1"), revision))
+  expect not is_allowed("dee", state => state.revisions.remove(("twelve", "r1")))
+}
+
+test "only its player writes an attempt" {
+  other = each("bo", "dee")
+  expect is_allowed(other, state => put_attempt(edit state, "2", other))
+  expect not is_allowed(other, state => put_attempt(edit state, "2", "ann"))
+  expect not is_allowed(other, state => put_attempt(edit state, "1", other))
+}
+
+test "a player has at most 20,000 attempts" {
+  expect is_allowed("ann", state => for i in 2..=20_000 { put_attempt(edit state, "{i}", "ann") })
+  expect not is_allowed(
+    "ann",
+    state => for i in 2..=20_001 { put_attempt(edit state, "{i}", "ann") },
+  )
 }
