@@ -2,7 +2,8 @@
 import error
 import server/http
 import server/private_rows { Private }
-import ./state { Attempt, Role, State }
+import ./play { Event }
+import ./state { Attempt, RevisionKey, Role, State }
 
 // Who is asking. The fields are private, so a Viewer can only come from a signed-in caller.
 pub check Viewer { id: Text, rank: Int }
@@ -26,8 +27,30 @@ pub fn Viewer.only_player(self) -> Str? {
   if @rank >= Role.designer.rank { none } else { @id }
 }
 
-// An attempt that the viewer may not see gets 404, as if it didn't exist.
+// Returns an attempt's player and the attempt. One that the viewer may not see gets 404, as if it
+// didn't exist.
 pub fn attempt(state: State, viewer: Viewer, id: Str) -> (Text, Attempt) {
   stored = error.found(state.attempts.get(id))
   (stored.owner, error.found(viewer.read(stored)))
+}
+
+// Returns an attempt that the viewer may add to. Not even a designer may add to someone else's.
+pub fn own_attempt(state: State, viewer: Viewer, id: Str) -> Attempt {
+  claim if succeeds { state.attempts.row(id)?.owner == viewer.id }
+
+  (player, found) = attempt(state, viewer, id)
+  if player != viewer.id { fail error.forbidden(code: "not_your_attempt") }
+  found
+}
+
+// Returns the events of an attempt that the viewer may see, in order.
+pub fn events(state: State, viewer: Viewer, revision: RevisionKey, id: Str) -> List<Event> {
+  var found = List<Event>()
+  for row in state.batches.all().under((revision.0, revision.1, id)) {
+    stored = row.value()
+    batch = viewer.read(stored) else panic("a batch has the same owner as its attempt")
+    found.extend(batch.events)
+  }
+
+  found
 }

@@ -6,13 +6,17 @@ import server/private_rows { Private }
 import server/verbs { Verbs }
 import ./access { Viewer }
 import ./paging { Page, Wanted }
-import ./play { Outcome, Progress }
-import ./state { Attempt, database, Name, RevisionKey }
+import ./play { Event, Outcome, Progress, StateId }
+import ./state { Attempt, Batch, BatchKey, database, Name, RevisionKey, State }
 
 pub fn add_routes(edit router: http.Router<Text>) {
   router.write("POST /attempts", begin)
   router.read("GET /attempts", list)
   router.read("GET /attempts/:id", show)
+  router.read("GET /attempts/:id/events", show_events)
+  router.with(http.Options { max_body: 1 << 20 }, group => {
+    group.write("POST /attempts/:id/events", add_events)
+  })
 }
 
 data AttemptReply is Json {
@@ -102,4 +106,72 @@ fn show(caller: SignedIn<Text>, request: Request, id: Str) -> AttemptReply {
     (player, attempt) = access.attempt(state, access.viewer_for(caller), id)
     describe(id, player, attempt, now)
   })
+}
+
+data EventsReply is Json { events: List<Event> }
+
+fn show_events(caller: SignedIn<Text>, request: Request, id: Str) -> EventsReply {
+  database.read(request, state => {
+    viewer = access.viewer_for(caller)
+    (_, attempt) = access.attempt(state, viewer, id)
+    EventsReply { events: access.events(state, viewer, attempt.revision, id) }
+  })
+}
+
+// `offset` is how many of the attempt's events came before these. It shows up a batch that was lost
+// or is sent again, even one that ends in the state where it began.
+data NewEvents is Json { offset: Size, events: List<Event> }
+
+fn add_events(caller: SignedIn<Text>, request: Request, id: Str, new: NewEvents) -> Response {
+  error.check(not new.events.is_empty(), "a batch needs at least one event")
+  database.write(request, caller, (state, tx) => {
+    viewer = access.viewer_for(caller)
+    var attempt = access.own_attempt(state, viewer, id)
+    key: BatchKey = (attempt.revision.0, attempt.revision.1, id, new.offset)
+    batch = Private(tx.user_id, Batch { events: new.events })
+
+    is_retry = state.batches.get(key) == batch
+    if not is_retry {
+      revision = state.revisions.get(attempt.revision) else panic("a played revision is kept")
+      advance(edit attempt.progress, revision.start, new)
+      attempt.last_heard_at = tx.now
+      state.attempts.put(id, Private(tx.user_id, attempt))
+      state.batches.insert(key, batch)
+      check_quotas(state, tx.user_id, attempt.revision)
+    }
+
+    http.json_of(200, describe(id, tx.user_id, attempt, tx.now))
+  })
+}
+
+fn advance(edit progress: Progress, start: StateId, new: NewEvents) {
+  if new.offset != progress.event_count {
+    fail error.conflict("the attempt has {progress.event_count} events", code: "wrong_offset")
+  }
+
+  for index, event in new.events {
+    progress.apply(start, event) catch refusal {
+      fail match refusal {
+        :already_over =>
+          error.conflict("events[{index}] comes after the attempt's end", code: "already_over")
+        :wrong_state =>
+          error.conflict("events[{index}] isn't from the player's state", code: "wrong_state")
+      }
+    }
+  }
+}
+
+// A report holds all of a revision's events in memory, and one player mustn't use up that room.
+const max_events_on_revision = 500_000
+const max_events_of_player = 50_000
+
+fn check_quotas(state: State, player: Str, revision: RevisionKey) {
+  of_player = state.attempts.sum_by(it => it.player_on_revision, (player, revision.0, revision.1))
+  if of_player > max_events_of_player {
+    fail error.conflict("you have too many events on this revision", code: "player_full")
+  }
+
+  if state.attempts.sum_by(it => it.revision, revision) > max_events_on_revision {
+    fail error.conflict("this revision has too many events", code: "revision_full")
+  }
 }

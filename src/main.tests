@@ -1,9 +1,11 @@
 // These tests run the real server on a simulated network, disk and clock.
 import json
+import tasks
 import server/access_test { Customer }
 import server/request_search
-import server/scenarios { Reply, TestClient, anonymous, as_user, kill, start }
+import server/scenarios { Reply, TestClient, anonymous, as_user, kill, start, wait }
 import server/two_worlds
+import ./scripts { events_of }
 
 const r1 = "/levels/twelve/revisions/r1"
 const r2 = "/levels/twelve/revisions/r2"
@@ -127,11 +129,107 @@ test "a tester sees only their own attempts, and a designer sees everyone's" wit
   })
 }
 
+fn send(player: TestClient, attempt: Str, offset: Int, script: Str, from: Str = "s") -> Reply {
+  batch = json.object().put("offset", offset).put("events", events_of(script, from))
+  player.post("{attempt}/events", batch.finish())
+}
+
+test "events are read back as they were sent, even after a kill" with scenarios {
+  with_level(() => {
+    ann = new_member("ann", "tester")
+    attempt = begin(ann)
+    first = `{"type":"move","before":"s","after":"a"},{"type":"undo","before":"a","after":"s"}`
+    second =
+      `{"type":"restart"},{"type":"move","before":"s","after":"b"},{"type":"win","state":"b"}`
+    expect ann.post("{attempt}/events", `{"offset":0,"events":[` + first + "]}").status() == 200
+    expect ann.post("{attempt}/events", `{"offset":2,"events":[` + second + "]}").status() == 200
+
+    kill()
+    start([])
+    expect ann.get("{attempt}/events").json_at("events") == "[{first},{second}]"
+    shown = ann.get(attempt)
+    expect shown.text_at("outcome") == "won" and shown.int_at("event_count") == 5
+  })
+}
+
+test "a batch that doesn't follow on is refused whole, and a retry changes nothing" with scenarios {
+  with_level(() => {
+    ann = new_member("ann", "tester")
+    attempt = begin(ann)
+    expect send(ann, attempt, 0, "").status() == 400
+    expect send(ann, attempt, 1, "a").text_at("error") == "wrong_offset"
+    expect send(ann, attempt, 0, "b", from: "a").text_at("error") == "wrong_state"
+    expect send(ann, attempt, 0, "a win b").text_at("error") == "already_over"
+    expect ann.get("{attempt}/events").int_at("events.size") == 0
+
+    for _ in 0..2 {
+      expect send(ann, attempt, 0, "a undo:s").int_at("event_count") == 2
+    }
+
+    expect send(ann, attempt, 0, "b undo:s").text_at("error") == "wrong_offset"
+    for _ in 0..2 {
+      expect send(ann, attempt, 2, "quit").int_at("event_count") == 3
+    }
+  })
+}
+
+test "nobody adds to another's attempt, and no other tester reads its events" with scenarios {
+  with_level(() => {
+    (boss, bo) = (log_in("boss"), new_member("bo", "tester"))
+    attempt = begin(new_member("ann", "tester"))
+    expect send(bo, attempt, 0, "a").status() == 404 and send(boss, attempt, 0, "a").status() == 403
+    expect bo.get("{attempt}/events").status() == 404
+      and boss.get("{attempt}/events").status() == 200
+  })
+}
+
+test "a silent player has given up, until they come back" with scenarios {
+  with_level(() => {
+    ann = new_member("ann", "tester")
+    attempt = begin(ann)
+    wait(31m)
+    expect ann.get(attempt).text_at("outcome") == "gave_up"
+    expect send(ann, attempt, 0, "a").text_at("outcome") == "playing"
+  })
+}
+
+test "when two batches race for one offset, only one is kept" with scenarios {
+  with_level(() => {
+    ann = new_member("ann", "tester")
+    attempt = begin(ann)
+    statuses = simulate(
+      only: [],
+      () => tasks.map_index(2, i => send(ann, attempt, 0, "a{i} restart").status()),
+    )
+    expect statuses.has(200) and statuses.has(409)
+    expect ann.get("{attempt}/events").int_at("events.size") == 2
+  })
+}
+
+test "whatever fails, accepted events are kept, and a retry doesn't count them twice"
+    with scenarios {
+  set_time_limit(5m)
+  with_level(() => {
+    players = [new_member("ann", "tester"), new_member("bo", "tester")]
+    paths = players.map(player => begin(player))
+    replies = simulate(() => tasks.map_index(2, i => send(players[i], paths[i], 0, "a undo:s")))
+
+    for i, player in players {
+      if replies[i].end is :status(200) {
+        expect player.get("{paths[i]}/events").int_at("events.size") == 2
+      }
+
+      expect send(player, paths[i], 0, "a undo:s").int_at("event_count") == 2
+      expect player.get("{paths[i]}/events").int_at("events.size") == 2
+    }
+  })
+}
+
 // Creates one tester. The next three tests find each route by themselves. If one of them can't make
 // a request work, send that route one here.
 fn set_up_tester(name: Str) -> Customer {
   (tester, spare, boss) = (new_member(name, "tester"), log_in(name), log_in("boss"))
-  _ = begin(tester)
+  _ = send(tester, begin(tester), 0, "{name}-state restart")
   Customer {
     people: [tester],
     leavers: [(spare, spare.new_request("POST", "/logout", ""))],

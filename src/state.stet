@@ -2,7 +2,7 @@
 import server/private_rows { Private }
 import server/saved_state { Tx }
 import server/store
-import ./play { Outcome, Progress, StateId }
+import ./play { Event, Outcome, Progress, StateId }
 
 // `rank` is the role as server/members stores it. Each role includes those of lower rank.
 pub table Role | rank: Int {
@@ -39,18 +39,34 @@ pub fn Attempt.outcome(self, now: Moment) -> Outcome {
   @progress.outcome_after(now - @last_heard_at)
 }
 
-pub data AttemptIndexes { player: store.Index<Text>, revision: store.Index<RevisionKey> }
+// The last two also add up the events, for the quotas.
+pub data AttemptIndexes {
+  player: store.Index<Text>,
+  revision: store.Index<RevisionKey>,
+  player_on_revision: store.Index<(Text, Text, Text)>,
+}
 
 pub AttemptIndexes is store.Indexes<Text, Private<Attempt>> {
   fn add_keys(edit self, _id: Text, stored: Private<Attempt>) {
+    attempt = stored.read_for_index(@revision)
+    (level, revision) = attempt.revision
     @player.add(stored.owner)
-    @revision.add(stored.read_for_index(@revision).revision)
+    @revision.add_amount(attempt.revision, attempt.progress.event_count)
+    @player_on_revision.add_amount((stored.owner, level, revision), attempt.progress.event_count)
   }
 }
+
+// The events that came in one request.
+pub data Batch { events: List<Event> }
+
+// A level, a revision, an attempt's id, and how many of that attempt's events came before the
+// batch. So one walk reads a revision's events in order, and meets no other revision's.
+pub type BatchKey = (Text, Text, Text, Int)
 
 pub type State {
   pub revisions: store.Table<RevisionKey, Revision> = store.Table(),
   pub attempts: store.Table<Text, Private<Attempt>, store.InMemory, AttemptIndexes> = store.Table(),
+  pub batches: store.Table<BatchKey, Private<Batch>, store.OnDisk> = store.Table(),
 }
 
 pub State is store.Tables
@@ -62,7 +78,8 @@ pub State is saved_state.Stored {
 
   // This runs after every change. If a rule is broken, nothing is saved.
   fn rules(before: State, after: State, edit tx: Tx) {
-    State { revisions, attempts } = after  // A new table won't compile until it's listed here.
+    // A new table won't compile until it's listed here.
+    State { revisions, attempts, batches } = after
 
     by_designer =
       revisions.all_changes(before.revisions, (_, _, _) => tx.role >= Role.designer.rank)
@@ -83,6 +100,12 @@ pub State is saved_state.Stored {
     })
 
     tx.guard_rule("only its player writes an attempt", own_attempts)
+
+    only_added = batches.all_changes(before.batches, ((_, _, id, _), old_row, new_row) => {
+      old_row is none and new_row?.owner == tx.user_id and attempts.get(id)?.owner == tx.user_id
+    })
+
+    tx.guard_rule("events are only added, and only by the attempt's player", only_added)
 
     tx.guard_rule(
       "a player has at most 20,000 attempts",

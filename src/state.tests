@@ -5,7 +5,12 @@ fn sample_state() -> State {
   var state = State {}
   state.revisions.put(("twelve", "r1"), Revision { start: "s", intended_moves: 4 })
   put_attempt(edit state, "1", "ann")
+  put_batch(edit state, 0, "ann", :restart)
   state
+}
+
+fn put_batch(edit state: State, offset: Int, player: Str, event: Event) {
+  state.batches.put(("twelve", "r1", "1", offset), Private(player, Batch { events: [event] }))
 }
 
 fn put_attempt(edit state: State, id: Str, player: Str) {
@@ -55,4 +60,12 @@ test "a player has at most 20,000 attempts" {
     "ann",
     state => for i in 2..=20_001 { put_attempt(edit state, "{i}", "ann") },
   )
+}
+
+test "events are only added, and only by the attempt's player" {
+  expect is_allowed("ann", state => put_batch(edit state, 1, "ann", :quit))
+  expect not is_allowed("ann", state => put_batch(edit state, 0, "ann", :quit))
+  expect not is_allowed("ann", state => put_batch(edit state, 1, "bo", :quit))
+  other = each("bo", "dee")
+  expect not is_allowed(other, state => put_batch(edit state, 1, other, :quit))
 }
