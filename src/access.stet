@@ -2,13 +2,19 @@
 import error
 import server/http
 import server/private_rows { Private }
-import ./play { Event }
-import ./state { Attempt, RevisionKey, Role, State }
+import ./play { Event, Play }
+import ./state { Attempt, BatchKey, RevisionKey, Role, State }
 
 // Who is asking. The fields are private, so a Viewer can only come from a signed-in caller.
 pub check Viewer { id: Text, rank: Int }
 
 pub fn viewer_for(caller: http.SignedIn<Text>) -> Viewer {
+  claim result.id == caller.id and result.rank == caller.role
+
+  Viewer { id: caller.id, rank: caller.role }
+}
+
+pub fn designer(caller: http.Staff<Text>) -> Viewer {
   claim result.id == caller.id and result.rank == caller.role
 
   Viewer { id: caller.id, rank: caller.role }
@@ -43,13 +49,45 @@ pub fn own_attempt(state: State, viewer: Viewer, id: Str) -> Attempt {
   found
 }
 
+// Whether `event` is in a batch that's stored under this level and revision.
+spec fn is_stored(event: Event, state: State, viewer: Viewer, revision: RevisionKey) -> Bool {
+  any key: BatchKey {
+    key.0 == revision.0
+      and key.1 == revision.1
+      and state.batches.row(key) is some(stored)
+      and viewer.read(stored) is some(batch)
+      and batch.events.has(event)
+  }
+}
+
 // Returns the events of an attempt that the viewer may see, in order.
 pub fn events(state: State, viewer: Viewer, revision: RevisionKey, id: Str) -> List<Event> {
+  claim every event in result { is_stored(event, state, viewer, revision) }
+
   var found = List<Event>()
   for row in state.batches.all().under((revision.0, revision.1, id)) {
     stored = row.value()
     batch = viewer.read(stored) else panic("a batch has the same owner as its attempt")
     found.extend(batch.events)
+  }
+
+  found
+}
+
+// Returns the attempts at one revision that the viewer may see, oldest first.
+pub fn plays(state: State, viewer: Viewer, revision: RevisionKey, now: Moment) -> List<Play> {
+  claim every play in result {
+    every event in play.events { is_stored(event, state, viewer, revision) }
+  }
+
+  var found = List<Play>()
+  for (id, stored) in state.attempts.all_with_key(it => it.revision, revision).to_list() {
+    visible = viewer.read(stored) else continue
+    found.push(Play {
+      events: events(state, viewer, revision, id),
+      last_state: visible.progress.state,
+      outcome: visible.outcome(now),
+    })
   }
 
   found

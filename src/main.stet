@@ -15,6 +15,7 @@ import ./access
 import ./accounts
 import ./attempts
 import ./levels
+import ./reports
 import ./state { database, Role }
 
 // No route can look inside an attempt but through this function, whose claim says for whom.
@@ -24,6 +25,7 @@ fn add_routes(edit router: http.Router<Text>) {
   accounts.add_routes(edit router)
   levels.add_routes(edit router)
   attempts.add_routes(edit router)
+  reports.add_routes(edit router)
   router.health("/healthz", () => true)
 }
 

@@ -225,11 +225,45 @@ test "whatever fails, accepted events are kept, and a retry doesn't count them t
   })
 }
 
+// Makes an attempt for each script.
+fn play(player: TestClient, scripts: [Text], revision: Str = "r1") {
+  for script in scripts {
+    expect send(player, begin(player, revision), 0, script).status() == 200
+  }
+}
+
+test "a solution merges testers' moves, but never another revision's or level's" with scenarios {
+  with_level(() => {
+    (boss, ann, bo) = (log_in("boss"), new_member("ann", "tester"), new_member("bo", "tester"))
+    play(ann, ["a b c d win"])
+    play(bo, ["c pit quit", "a"])
+
+    // These have the same state IDs, and names that begin like r1's.
+    for (level, revision) in [("twelve", "r10"), ("twelve-b", "r1")] {
+      expect boss.put("/levels/{level}/revisions/{revision}", four_moves).status() == 201
+      begun =
+        bo.post("/attempts", json.object().put("level", level).put("revision", revision).finish())
+      expect send(bo, "/attempts/{begun.text_at("id")}", 0, "d pit win").status() == 200
+    }
+
+    expect boss.get("{r1}/solution").body
+      == `{"state":"s","status":"solvable","distance":2,"path":["s","c","d"]}`
+    expect boss.get("{r1}/solution?state=pit").body
+      == `{"state":"pit","status":"unproven","distance":null,"path":null}`
+    expect boss.get(r1).body
+      == `{"start":"s","intended_moves":4,"status":"solvable","shortest_moves":2,`
+        + `"attempts":3,"won":1,"gave_up":1,"playing":1}`
+    expect boss.get(r2).text_at("status") == "unproven"
+    expect boss.get("/levels/twelve/revisions/r3").status() == 404
+    expect ann.get(r1).status() == 403 and ann.get("{r1}/solution").status() == 403
+  })
+}
+
 // Creates one tester. The next three tests find each route by themselves. If one of them can't make
 // a request work, send that route one here.
 fn set_up_tester(name: Str) -> Customer {
   (tester, spare, boss) = (new_member(name, "tester"), log_in(name), log_in("boss"))
-  _ = send(tester, begin(tester), 0, "{name}-state restart")
+  play(tester, ["{name}-pit undo:s restart quit", "{name}-goal win", "{name}-state restart"])
   Customer {
     people: [tester],
     leavers: [(spare, spare.new_request("POST", "/logout", ""))],

@@ -1,5 +1,5 @@
 // A short way for tests to write attempts.
-import ./play { Event, Move, StateId, Win }
+import ./play { Event, Move, Play, Progress, StateId, Win }
 
 // Reads a script such as "a b undo:a restart c win", in which any other word is a move to that
 // state. The level starts at "s".
@@ -22,4 +22,13 @@ fn read_word(word: Str, state: StateId) -> (Event, StateId) {
     ("undo", some(after)) => (:undo(Move { before: state, after }), after)
     else => (:move(Move { before: state, after: word }), word)
   }
+}
+
+pub fn plays_of(scripts: [Text]) -> List<Play> {
+  scripts.map(script => {
+    events = events_of(script)
+    var progress = Progress { state: "s" }
+    for event in events { progress.apply("s", event) }
+    Play { events, last_state: progress.state, outcome: progress.outcome }
+  })
 }
