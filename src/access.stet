@@ -83,11 +83,7 @@ pub fn plays(state: State, viewer: Viewer, revision: RevisionKey, now: Moment) -
   var found = List<Play>()
   for (id, stored) in state.attempts.all_with_key(it => it.revision, revision).to_list() {
     visible = viewer.read(stored) else continue
-    found.push(Play {
-      events: events(state, viewer, revision, id),
-      last_state: visible.progress.state,
-      outcome: visible.outcome(now),
-    })
+    found.push(Play { events: events(state, viewer, revision, id), outcome: visible.outcome(now) })
   }
 
   found

@@ -259,11 +259,60 @@ test "a solution merges testers' moves, but never another revision's or level's"
   })
 }
 
+// One field of each item on a page.
+fn column(page: Reply, field: Str) -> List<Text> {
+  List.filled_by(Size(page.int_at("items.size")), i => page.text_at("items.{i}.{field}"))
+}
+
+test "the graph lists each state with its distance, and each move" with scenarios {
+  with_level(() => {
+    boss = log_in("boss")
+    play(new_member("ann", "tester"), ["pit undo:s pit restart a win", "pit quit"])
+    states = boss.get("{r1}/states")
+    expect column(states, "state") == ["s", "pit", "a"]
+    expect states.int_at("items.0.distance") == 1 and states.int_at("items.2.wins") == 1
+    expect states.json_at("items.1")
+      == `{"state":"pit","status":"unproven","distance":null,"attempts":2,"visits":3,`
+        + `"undos":1,"restarts":1,"wins":0,"gave_up":1}`
+
+    expect boss.get("{r1}/moves?limit=1").body
+      == `{"items":[{"before":"s","after":"pit","attempts":2,"times":3}],"next":"1"}`
+    expect column(boss.get("{r1}/moves?from=1"), "after") == ["a"]
+  })
+}
+
+test "give-ups count quits and silence, commonest first" with scenarios {
+  with_level(() => {
+    boss = log_in("boss")
+    play(new_member("ann", "tester"), ["a quit", "b", "a b", "c win"])
+    expect column(boss.get("{r1}/give-ups"), "state") == ["a"]
+
+    wait(30m)
+    give_ups = boss.get("{r1}/give-ups")
+    expect column(give_ups, "state") == ["b", "a"] and column(give_ups, "gave_up") == ["2", "1"]
+  })
+}
+
+test "testers who play at the same time are all merged" with scenarios {
+  with_level(() => {
+    testers = [new_member("ann", "tester"), new_member("bo", "tester")]
+    _ = simulate(only: [], () => tasks.map_index(2, i => play(testers[i], ["a b{i} win"])))
+    expect column(log_in("boss").get("{r1}/moves"), "attempts") == ["2", "1", "1"]
+  })
+}
+
 // Creates one tester. The next three tests find each route by themselves. If one of them can't make
 // a request work, send that route one here.
 fn set_up_tester(name: Str) -> Customer {
   (tester, spare, boss) = (new_member(name, "tester"), log_in(name), log_in("boss"))
-  play(tester, ["{name}-pit undo:s restart quit", "{name}-goal win", "{name}-state restart"])
+  for script in ["{name}-pit undo:s restart quit", "{name}-goal win", "{name}-state restart"] {
+    attempt = begin(tester)
+    for offset, event in events_of(script) {
+      batch = json.object().put("offset", offset).put("events", List.filled(1, event))
+      expect tester.post("{attempt}/events", batch.finish()).status() == 200
+    }
+  }
+
   Customer {
     people: [tester],
     leavers: [(spare, spare.new_request("POST", "/logout", ""))],

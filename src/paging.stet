@@ -9,3 +9,17 @@ pub data Wanted is http.Query { from: Text = "", limit: PageSize = 100 }
 
 pub data Page<T> { items: List<T>, next: Text? }
 pub Page<T: Json> is Json { writes_null = true }
+
+// Like `Wanted`, for a list that's worked out whole. Its cursors are positions.
+pub data Window is http.Query { from: Size = 0, limit: PageSize = 100 }
+
+pub fn Window.end(self) -> Int { @from + @limit }
+
+pub fn Window.page<T, Item: Owned>(self, rows: [T], to_item: fn(T) -> Item) -> Page<Item> {
+  shown = rows[min(@from, rows.size)..].first_items(@limit)
+  Page { items: shown.map(to_item), next: if @end() < rows.size { "{@end()}" } else { none } }
+}
+
+expect Window { limit: 2 }.page([1, 2, 3], n => n) == Page { items: [1, 2], next: "2" }
+expect Window { from: 1, limit: 2 }.page([1, 2, 3], n => n) == Page { items: [2, 3], next: none }
+expect Window { from: 4 }.page([1, 2, 3], n => n).items.is_empty()

@@ -16,7 +16,7 @@ pub type Outcome = playing | won | gave_up
 pub Outcome is Json
 
 // An attempt as the reports see it.
-pub data Play { events: List<Event>, last_state: StateId, outcome: Outcome }
+pub data Play { events: List<Event>, outcome: Outcome }
 
 // Where an attempt's events have left it.
 pub data Progress { state: StateId, outcome: Outcome = :playing, event_count: Size = 0 }

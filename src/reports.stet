@@ -5,15 +5,20 @@ import json { Json }
 import server/http { Request, Staff }
 import server/verbs { Verbs }
 import ./access
+import ./paging { Page, Window }
 import ./play { StateId }
 import ./state { database, Name, Revision, RevisionKey }
 import ./state_map { StateMap, Status }
+import ./traffic { StateTraffic }
 
 pub fn add_routes(edit router: http.Router<Text>) {
   // These limits leave room for a revision that's full of the longest state IDs.
   router.with(http.Options { cpu: 20s, memory: 1 << 30 }, group => {
     group.read("GET /levels/:level/revisions/:revision", show_summary)
     group.read("GET /levels/:level/revisions/:revision/solution", show_solution)
+    group.read("GET /levels/:level/revisions/:revision/states", list_states)
+    group.read("GET /levels/:level/revisions/:revision/give-ups", list_give_ups)
+    group.read("GET /levels/:level/revisions/:revision/moves", list_moves)
   })
 }
 
@@ -76,5 +81,79 @@ fn show_solution(
       distance: map.distance(state),
       path: map.solution(state),
     }
+  })
+}
+
+data StateReply {
+  state: Text,
+  status: Status,
+  distance: Int?,
+  attempts: Int,
+  visits: Int,
+  undos: Int,
+  restarts: Int,
+  wins: Int,
+  gave_up: Int,
+}
+
+StateReply is Json { writes_null = true }
+
+fn describe_state(map: StateMap, state: StateId, seen: StateTraffic) -> StateReply {
+  StateReply {
+    state,
+    status: map.status(state),
+    distance: map.distance(state),
+    attempts: seen.visits.attempts,
+    visits: seen.visits.times,
+    undos: seen.undos,
+    restarts: seen.restarts,
+    wins: seen.wins,
+    gave_up: seen.gave_up,
+  }
+}
+
+fn list_states(
+  caller: Staff<Text>,
+  request: Request,
+  level: Name,
+  revision: Name,
+  window: Window,
+) -> Page<StateReply> {
+  read_map(caller, request, (level, revision), (design, map) => {
+    states = traffic.of_states(map.plays, design.start).entry_list()
+    window.page(states, entry => describe_state(map, entry.key, entry.value))
+  })
+}
+
+fn list_give_ups(
+  caller: Staff<Text>,
+  request: Request,
+  level: Name,
+  revision: Name,
+  window: Window,
+) -> Page<StateReply> {
+  read_map(caller, request, (level, revision), (design, map) => {
+    states = traffic.of_states(map.plays, design.start).filter((_, seen) => seen.gave_up > 0)
+    commonest_first = states.entry_list().sorted_by(entry => -entry.value.gave_up)
+    window.page(commonest_first, entry => describe_state(map, entry.key, entry.value))
+  })
+}
+
+data MoveReply is Json { before: Text, after: Text, attempts: Int, times: Int }
+
+fn list_moves(
+  caller: Staff<Text>,
+  request: Request,
+  level: Name,
+  revision: Name,
+  window: Window,
+) -> Page<MoveReply> {
+  read_map(caller, request, (level, revision), (_, map) => {
+    window.page(traffic.of_moves(map.plays).entry_list(), entry => MoveReply {
+      before: entry.key.before,
+      after: entry.key.after,
+      attempts: entry.value.attempts,
+      times: entry.value.times,
+    })
   })
 }

@@ -29,6 +29,6 @@ pub fn plays_of(scripts: [Text]) -> List<Play> {
     events = events_of(script)
     var progress = Progress { state: "s" }
     for event in events { progress.apply("s", event) }
-    Play { events, last_state: progress.state, outcome: progress.outcome }
+    Play { events, outcome: progress.outcome }
   })
 }
