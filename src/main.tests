@@ -301,6 +301,17 @@ test "testers who play at the same time are all merged" with scenarios {
   })
 }
 
+test "a designer sees the common wrong turns, and the traps" with scenarios {
+  with_level(() => {
+    boss = log_in("boss")
+    play(new_member("ann", "tester"), ["slip undo:s a win", "slip undo:s pit p q quit"])
+    expect column(boss.get("{r1}/wrong-turns"), "after") == ["slip", "pit"]
+    expect boss.get("{r1}/traps").json_at("items")
+      == `[{"before":"s","after":"pit","after_status":"unproven","attempts":1,"times":1,`
+        + `"mean_wander":2,"longest_wander":2,"gave_up":1}]`
+  })
+}
+
 // Creates one tester. The next three tests find each route by themselves. If one of them can't make
 // a request work, send that route one here.
 fn set_up_tester(name: Str) -> Customer {

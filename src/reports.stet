@@ -10,6 +10,7 @@ import ./play { StateId }
 import ./state { database, Name, Revision, RevisionKey }
 import ./state_map { StateMap, Status }
 import ./traffic { StateTraffic }
+import ./wrong_turns { WrongTurn }
 
 pub fn add_routes(edit router: http.Router<Text>) {
   // These limits leave room for a revision that's full of the longest state IDs.
@@ -19,6 +20,8 @@ pub fn add_routes(edit router: http.Router<Text>) {
     group.read("GET /levels/:level/revisions/:revision/states", list_states)
     group.read("GET /levels/:level/revisions/:revision/give-ups", list_give_ups)
     group.read("GET /levels/:level/revisions/:revision/moves", list_moves)
+    group.read("GET /levels/:level/revisions/:revision/wrong-turns", list_wrong_turns)
+    group.read("GET /levels/:level/revisions/:revision/traps", list_traps)
   })
 }
 
@@ -155,5 +158,53 @@ fn list_moves(
       attempts: entry.value.attempts,
       times: entry.value.times,
     })
+  })
+}
+
+data TurnReply is Json {
+  before: Text,
+  after: Text,
+  after_status: Status,
+  attempts: Int,
+  times: Int,
+  mean_wander: F64,
+  longest_wander: Int,
+  gave_up: Int,
+}
+
+fn describe_turn(map: StateMap, turn: WrongTurn) -> TurnReply {
+  TurnReply {
+    before: turn.move.before,
+    after: turn.move.after,
+    after_status: map.status(turn.move.after),
+    attempts: turn.made.attempts,
+    times: turn.made.times,
+    mean_wander: turn.mean_wander(),
+    longest_wander: turn.longest_wander,
+    gave_up: turn.gave_up,
+  }
+}
+
+fn list_wrong_turns(
+  caller: Staff<Text>,
+  request: Request,
+  level: Name,
+  revision: Name,
+  window: Window,
+) -> Page<TurnReply> {
+  read_map(caller, request, (level, revision), (_, map) => {
+    window.page(wrong_turns.commonest(map), turn => describe_turn(map, turn))
+  })
+}
+
+fn list_traps(
+  caller: Staff<Text>,
+  request: Request,
+  level: Name,
+  revision: Name,
+  window: Window,
+) -> Page<TurnReply> {
+  read_map(caller, request, (level, revision), (_, map) => {
+    window.page(wrong_turns.traps(map), turn => describe_turn(map, turn))
   })
 }

@@ -1,5 +1,5 @@
 // A short way for tests to write attempts.
-import ./play { Event, Move, Play, Progress, StateId, Win }
+import ./play { Event, Move, Outcome, Play, Progress, StateId, Win }
 
 // Reads a script such as "a b undo:a restart c win", in which any other word is a move to that
 // state. The level starts at "s".
@@ -31,4 +31,32 @@ pub fn plays_of(scripts: [Text]) -> List<Play> {
     for event in events { progress.apply("s", event) }
     Play { events, outcome: progress.outcome }
   })
+}
+
+// There are few states, so that generated attempts often cross. Place 0 is the start.
+pub type Place = Int where 0 <= it <= 6
+pub type Action = go(Place) | go_twice(Place, Place) | undo_to(Place) | restart
+
+fn name_of(place: Place) -> Text {
+  if place == 0 { "s" } else { "{place}" }
+}
+
+pub fn generated_plays(attempts: [(List<Action>, Outcome)]) -> List<Play> {
+  plays_of(attempts.map(((actions, outcome)) => {
+    var script = ""
+    for action in actions {
+      script.add(match action {
+        :go(place) => "{name_of(place)} "
+        :go_twice(first, second) => "{name_of(first)} {name_of(second)} "
+        :undo_to(place) => "undo:{name_of(place)} "
+        :restart => "restart "
+      })
+    }
+
+    script + match outcome {
+      :won => "win"
+      :gave_up => "quit"
+      :playing => ""
+    }
+  }))
 }
