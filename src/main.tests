@@ -312,6 +312,23 @@ test "a designer sees the common wrong turns, and the traps" with scenarios {
   })
 }
 
+test "a designer sees a shortcut that no one tester played" with scenarios {
+  with_level(() => {
+    boss = log_in("boss")
+    play(new_member("ann", "tester"), ["a b c d win"])
+    expect boss.get("{r1}/shortcuts").body == `{"items":[],"next":null}`
+
+    play(new_member("bo", "tester"), ["x c quit", "c quit"])
+    expect boss.get("{r1}/shortcuts?limit=1").body
+      == `{"items":[{"moves":2,"moves_saved":2,"path":["s","c","d"]}],"next":"1"}`
+    expect boss.get("{r1}/shortcuts?from=1").body
+      == `{"items":[{"moves":3,"moves_saved":1,"path":["s","x","c","d"]}],"next":null}`
+
+    expect boss.put(r1, `{"start":"s","intended_moves":2}`).status() == 200
+    expect boss.get("{r1}/shortcuts").int_at("items.size") == 0
+  })
+}
+
 // Creates one tester. The next three tests find each route by themselves. If one of them can't make
 // a request work, send that route one here.
 fn set_up_tester(name: Str) -> Customer {
@@ -338,6 +355,7 @@ test "each route keeps testers apart" with scenarios {
 }
 
 test "no sequence of requests breaks a rule" (seed: request_search.Seed) with scenarios {
+  set_time_limit(5m)
   request_search.run(with_level, seed, set_up_tester)
 }
 

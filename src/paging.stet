@@ -13,11 +13,16 @@ pub Page<T: Json> is Json { writes_null = true }
 // Like `Wanted`, for a list that's worked out whole. Its cursors are positions.
 pub data Window is http.Query { from: Size = 0, limit: PageSize = 100 }
 
-pub fn Window.end(self) -> Int { @from + @limit }
-
 pub fn Window.page<T, Item: Owned>(self, rows: [T], to_item: fn(T) -> Item) -> Page<Item> {
-  shown = rows[min(@from, rows.size)..].first_items(@limit)
-  Page { items: shown.map(to_item), next: if @end() < rows.size { "{@end()}" } else { none } }
+  @page_of_rest(rows[min(@from, rows.size)..], to_item)
+}
+
+// The same, given the rows from `from` on. One more than `limit` is enough.
+pub fn Window.page_of_rest<T, Item: Owned>(self, rest: [T], to_item: fn(T) -> Item) -> Page<Item> {
+  Page {
+    items: rest.first_items(@limit).map(to_item),
+    next: if rest.size > @limit { "{@from + @limit}" } else { none },
+  }
 }
 
 expect Window { limit: 2 }.page([1, 2, 3], n => n) == Page { items: [1, 2], next: "2" }

@@ -7,6 +7,7 @@ import server/verbs { Verbs }
 import ./access
 import ./paging { Page, Window }
 import ./play { StateId }
+import ./shortcuts
 import ./state { database, Name, Revision, RevisionKey }
 import ./state_map { StateMap, Status }
 import ./traffic { StateTraffic }
@@ -22,6 +23,7 @@ pub fn add_routes(edit router: http.Router<Text>) {
     group.read("GET /levels/:level/revisions/:revision/moves", list_moves)
     group.read("GET /levels/:level/revisions/:revision/wrong-turns", list_wrong_turns)
     group.read("GET /levels/:level/revisions/:revision/traps", list_traps)
+    group.read("GET /levels/:level/revisions/:revision/shortcuts", list_shortcuts)
   })
 }
 
@@ -206,5 +208,23 @@ fn list_traps(
 ) -> Page<TurnReply> {
   read_map(caller, request, (level, revision), (_, map) => {
     window.page(wrong_turns.traps(map), turn => describe_turn(map, turn))
+  })
+}
+
+data ShortcutReply is Json { moves: Int, moves_saved: Int, path: List<StateId> }
+
+fn list_shortcuts(
+  caller: Staff<Text>,
+  request: Request,
+  level: Name,
+  revision: Name,
+  window: Window,
+) -> Page<ShortcutReply> {
+  read_map(caller, request, (level, revision), (design, map) => {
+    paths = shortcuts.find(map, design.start, design.intended_moves, window.from, window.limit + 1)
+    window.page_of_rest(paths, path => {
+      moves = path.size - 1
+      ShortcutReply { moves, moves_saved: design.intended_moves - moves, path }
+    })
   })
 }

@@ -79,6 +79,9 @@ pub fn StateMap.solution(self, from: StateId) -> List<StateId>? {
 // The number of moves in that solution.
 pub fn StateMap.distance(self, from: StateId) -> Size? { @to_win.get(from) }
 
+// The state that its first move leads to.
+pub fn StateMap.next(self, from: StateId) -> StateId? { @to_win.next(from) }
+
 // There's no case for "impossible", since a move that nobody has tried may still win.
 pub type Status = solvable | unproven
 pub Status is Json
