@@ -1,7 +1,7 @@
 // The routes for players' attempts, which game builds call.
 import error
 import json { Json }
-import server/http { Request, Response, SignedIn }
+import server/http { Request, Response, SignedIn, Staff }
 import server/private_rows { Private }
 import server/verbs { Verbs }
 import ./access { Viewer }
@@ -13,6 +13,7 @@ pub fn add_routes(edit router: http.Router<Text>) {
   router.write("POST /attempts", begin)
   router.read("GET /attempts", list)
   router.read("GET /attempts/:id", show)
+  router.write("DELETE /attempts/:id", discard)
   router.read("GET /attempts/:id/events", show_events)
   router.with(http.Options { max_body: 1 << 20 }, group => {
     group.write("POST /attempts/:id/events", add_events)
@@ -105,6 +106,16 @@ fn show(caller: SignedIn<Text>, request: Request, id: Str) -> AttemptReply {
   database.read(request, state => {
     (player, attempt) = access.attempt(state, access.viewer_for(caller), id)
     describe(id, player, attempt, now)
+  })
+}
+
+// One false move from a broken build or a cheat would otherwise spoil a revision's map for good.
+fn discard(caller: Staff<Text>, request: Request, id: Str) -> Response {
+  database.write(request, caller, (state, _) => {
+    (_, attempt) = access.attempt(state, access.designer(caller), id)
+    state.attempts.remove(id)
+    _ = state.batches.remove_range(:under((attempt.revision.0, attempt.revision.1, id)))
+    http.empty(204)
   })
 }
 

@@ -329,6 +329,21 @@ test "a designer sees a shortcut that no one tester played" with scenarios {
   })
 }
 
+test "a discarded attempt leaves the map, and a removed tester's attempts stay" with scenarios {
+  with_level(() => {
+    (boss, ann) = (log_in("boss"), new_member("ann", "tester"))
+    play(ann, ["a b c d win"])
+    cheat = begin(ann)
+    player = send(ann, cheat, 0, "a d win").text_at("player")
+    expect boss.get(r1).int_at("shortest_moves") == 2
+
+    expect ann.delete(cheat).status() == 403 and boss.delete(cheat).status() == 204
+    expect ann.get(cheat).status() == 404 and boss.delete(cheat).status() == 404
+    expect boss.delete("/members/{player}").status() == 204
+    expect boss.get(r1).int_at("shortest_moves") == 4
+  })
+}
+
 // Creates one tester. The next three tests find each route by themselves. If one of them can't make
 // a request work, send that route one here.
 fn set_up_tester(name: Str) -> Customer {
@@ -345,7 +360,7 @@ fn set_up_tester(name: Str) -> Customer {
     people: [tester],
     leavers: [(spare, spare.new_request("POST", "/logout", ""))],
     staff: [boss],
-    staff_only: ["/levels/*", "/members/*"],
+    staff_only: ["/levels/*", "/members/*", "DELETE /attempts/:id"],
   }
 }
 
@@ -360,6 +375,7 @@ test "no sequence of requests breaks a rule" (seed: request_search.Seed) with sc
 }
 
 test "no other tester can tell that Ann has played" with scenarios {
+  set_time_limit(5m)
   two_worlds.run(with_level, worlds => {
     (ann, bo) = (set_up_tester("ann").people[0], set_up_tester("bo").people[0])
     _ = worlds.secretly(

@@ -81,8 +81,8 @@ pub State is saved_state.Stored {
     // A new table won't compile until it's listed here.
     State { revisions, attempts, batches } = after
 
-    by_designer =
-      revisions.all_changes(before.revisions, (_, _, _) => tx.role >= Role.designer.rank)
+    is_designer = tx.role >= Role.designer.rank
+    by_designer = revisions.all_changes(before.revisions, (_, _, _) => is_designer)
     tx.guard_rule("only a designer changes a revision", by_designer)
 
     start_is_kept = revisions.all_changes(before.revisions, (key, old_row, new_row) => {
@@ -96,16 +96,18 @@ pub State is saved_state.Stored {
     )
 
     own_attempts = attempts.all_changes(before.attempts, (_, old_row, new_row) => {
-      (old_row is none or old_row?.owner == tx.user_id) and new_row?.owner == tx.user_id
+      written = new_row else return is_designer
+      written.owner == tx.user_id and (old_row is none or old_row?.owner == tx.user_id)
     })
 
-    tx.guard_rule("only its player writes an attempt", own_attempts)
+    tx.guard_rule("only its player writes an attempt, and only a designer removes it", own_attempts)
 
     only_added = batches.all_changes(before.batches, ((_, _, id, _), old_row, new_row) => {
-      old_row is none and new_row?.owner == tx.user_id and attempts.get(id)?.owner == tx.user_id
+      written = new_row else return not attempts.has(id)
+      old_row is none and written.owner == tx.user_id and attempts.get(id)?.owner == tx.user_id
     })
 
-    tx.guard_rule("events are only added, and only by the attempt's player", only_added)
+    tx.guard_rule("events are added by their player, and kept as long as their attempt", only_added)
 
     tx.guard_rule(
       "a player has at most 20,000 attempts",

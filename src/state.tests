@@ -24,6 +24,11 @@ fn put_attempt(edit state: State, id: Str, player: Str) {
   state.attempts.put(id, Private(player, attempt))
 }
 
+fn remove_attempt(edit state: State) {
+  state.attempts.remove("1")
+  state.batches.remove(("twelve", "r1", "1", 0))
+}
+
 // Returns whether the rules let this member make this edit to the sample. Only "dee" is a designer.
 fn is_allowed(user_id: Str, make_edit: fn(edit State)) -> Bool {
   before = sample_state()
@@ -47,7 +52,8 @@ test "a revision that has been played keeps its start" {
   expect not is_allowed("dee", state => state.revisions.remove(("twelve", "r1")))
 }
 
-test "only its player writes an attempt" {
+test "only its player writes an attempt, and only a designer removes it" {
+  expect is_allowed("dee", remove_attempt) and not is_allowed("ann", remove_attempt)
   other = each("bo", "dee")
   expect is_allowed(other, state => put_attempt(edit state, "2", other))
   expect not is_allowed(other, state => put_attempt(edit state, "2", "ann"))
@@ -62,7 +68,8 @@ test "a player has at most 20,000 attempts" {
   )
 }
 
-test "events are only added, and only by the attempt's player" {
+test "events are added by their player, and kept as long as their attempt" {
+  expect not is_allowed(each("ann", "dee"), state => state.batches.remove(("twelve", "r1", "1", 0)))
   expect is_allowed("ann", state => put_batch(edit state, 1, "ann", :quit))
   expect not is_allowed("ann", state => put_batch(edit state, 0, "ann", :quit))
   expect not is_allowed("ann", state => put_batch(edit state, 1, "bo", :quit))
