@@ -1,4 +1,5 @@
-// The studio's people. Nobody joins by themselves: a designer makes each account.
+// The studio's people. Nobody joins by themselves: someone of a higher role makes each account.
+import error
 import json { Json }
 import server/account { Password }
 import server/http { Anyone, NoLimit, Request, Response, SignedIn, Staff }
@@ -55,8 +56,9 @@ fn change_password(caller: SignedIn<Text>, request: Request, sent: Passwords) ->
 
 data NewMember is Json { name: Text, password: Text, role: Role }
 
-// The library refuses a role that's higher than the caller's own.
+// If a designer could add a designer, they could keep a way in after they were removed.
 fn add(caller: Staff<Text>, request: Request, new: NewMember) -> Response {
+  if new.role.rank >= caller.role { fail error.forbidden(code: "outranked") }
   hash = members.hash_password(new.password, database)
   database.write(request, caller, (_, tx) => {
     member = members.add_account(edit tx, new.name, hash, database)

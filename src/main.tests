@@ -30,11 +30,12 @@ fn new_member(name: Str, role: Str) -> TestClient {
   log_in(name)
 }
 
-test "designers add and remove people, up to their own rank" with scenarios {
+test "designers add and remove people of a lower role" with scenarios {
   with_server(() => {
     (dee, ann) = (new_member("dee", "designer"), new_member("ann", "tester"))
     expect add_member(ann, "bo", "tester").status() == 403
     expect add_member(dee, "bo", "admin").status() == 403
+    expect add_member(dee, "bo", "designer").status() == 403
     expect add_member(dee, "ann", "tester").status() == 409
 
     people = dee.get("/members")
