@@ -6,7 +6,7 @@
 - **When has someone given up?** A build can't always say so. Here it's a `quit` event, or 30
   minutes without an event.
 - **Is "any solution shorter than they intended" every such path?** There can be exponentially
-  many, mostly mixes of one another. Here each listed one has a move that no earlier one has.
+  many, mostly mixes of one another. Here it's the shortest through each recorded move.
 - **Who may be a tester?** Here a server belongs to one studio, which makes every account, so that
   strangers can't spoil its maps.
 
@@ -20,3 +20,23 @@
    be won in fewer moves than I intended, I'm told.
 5. An outside tester sees only their own attempts, and nobody can add to someone else's.
 6. Events that the service has accepted are never lost in a crash, or counted twice after a retry.
+
+## Other rules
+- A revision has to be declared before it's played. Once it has attempts, its start can't change
+  (409), though its intended length can.
+- A level's or a revision's name is 1 to 64 letters, digits, `-`, `_` or `.`, and doesn't begin with
+  a dot. Case matters, there and in state IDs.
+- A state ID is taken to stand for the whole position, so a move that one player made from it is open
+  to anyone who gets there. The service can't check that a move was legal.
+- An undo may lead to any state, even one that the attempt hasn't been in.
+- A restart goes on with the same attempt. Someone who restarts and then quits gave up at the start,
+  as did someone who never moved.
+- An attempt that was given up by silence may go on, and is then no longer counted as given up.
+- Designers' own attempts count in the reports like anyone's.
+- A move that changes nothing, or reaches a state where someone won, is never a wrong turn.
+- A wrong turn that's made while wandering has a wander of its own, so one action may count for
+  several.
+- A state that nobody has reached is unproven too.
+- A removed member's attempts stay in the maps, under an id that no longer has a name.
+- A forgotten password can't be reset. Remove the member, and add them again.
+- Each page of a report is worked out afresh, so rows may shift between pages while people play.
