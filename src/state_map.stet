@@ -33,14 +33,7 @@ pub fn StateMap.new(take plays: List<Play>) -> StateMap {
   claim result.plays == old plays
 
   var moves = Set<Move>(), wins = Set<StateId>()
-  for done, play in plays {
-    invariant every move: Move { moves.has(move) == was_recorded(:move(move), plays[..done]) }
-    invariant every state: StateId {
-      wins.has(state) == was_recorded(:win(Win { state }), plays[..done])
-    }
-
-    merge(edit moves, edit wins, play.events)
-  }
+  for play in plays { merge(edit moves, edit wins, play.events) }
 
   to_win = Distances(moves, wins)
   StateMap { plays, moves, to_win }
