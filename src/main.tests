@@ -330,6 +330,19 @@ test "a designer sees a shortcut that no one tester played" with scenarios {
   })
 }
 
+test "a shortcut that ties with a detour has its place in the pages" with scenarios {
+  with_level(() => {
+    boss = log_in("boss")
+    expect boss.put(r1, `{"start":"s","intended_moves":5}`).status() == 200
+    play(boss, ["b a w win", "a b c w win"])
+
+    first = boss.get("{r1}/shortcuts?limit=3")
+    expect column(first, "moves") == ["2", "3", "3"] and first.json_at("next") == `"3"`
+    expect boss.get("{r1}/shortcuts?limit=3&from=3").body
+      == `{"items":[{"moves":4,"moves_saved":1,"path":["s","a","b","c","w"]}],"next":null}`
+  })
+}
+
 test "a discarded attempt leaves the map, and a removed tester's attempts stay" with scenarios {
   with_level(() => {
     (boss, ann) = (log_in("boss"), new_member("ann", "tester"))

@@ -23,6 +23,32 @@ test "a shortcut with a detour isn't another shortcut" {
   expect shortcuts_in(["s a x y a s a goal win"], 20) == ["s a goal"]
 }
 
+// The shortcuts of two winning attempts, played in each order. Those of equal length are sorted.
+fn in_either_order(one: Str, other: Str, intended: Int) -> List<Text> {
+  scripts: List<Text> = ["{one} win", "{other} win"]
+  found = shortcuts_in(each(scripts, scripts.reversed()), intended)
+  expect found.map(path => path.words().count()).is_sorted()
+  found.sorted_by(path => (path.words().count(), path))
+}
+
+test "where ways on to a win tie, one that repeats no state is listed" {
+  expect in_either_order("b a w", "a b c w", 5) == ["s a w", "s b a w", "s b c w", "s a b c w"]
+  expect in_either_order("b a w", "a b c w", 4) == ["s a w", "s b a w", "s b c w"]
+}
+
+test "where ways from the start tie, one that repeats no state is listed" {
+  expect in_either_order("y x w", "p x y w", 5) == ["s y w", "s p x w", "s y x w", "s p x y w"]
+}
+
+test "the tie may be some way from the move" {
+  expect in_either_order("b m a w", "a b m c w", 6)
+    == ["s a w", "s b m a w", "s b m c w", "s a b m c w"]
+}
+
+test "a move whose only shortest solution repeats a state has no shortcut" {
+  expect in_either_order("b a w", "a b c d w", 10) == ["s a w", "s b a w", "s b c d w"]
+}
+
 // Every solution that begins with `path` and repeats no state, straight from the events.
 fn all_solutions(plays: [Play], path: List<StateId>) -> List<List<StateId>> {
   here = path[path.size - 1]
