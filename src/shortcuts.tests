@@ -1,3 +1,4 @@
+import random
 import ./play { Outcome, Play, Win }
 import ./scripts { Action, generated_plays, plays_of }
 
@@ -66,24 +67,101 @@ fn all_solutions(plays: [Play], path: List<StateId>) -> List<List<StateId>> {
   found
 }
 
-test "shortcuts agree with a search of every path" (attempts: List<(List<Action>, Outcome)>) {
-  plays = plays_of(["1 2 3 4 win"]) + generated_plays(attempts)
+// The fewest moves in a solution that makes `wanted`, whether or not it repeats a state.
+fn fewest_moves_with(wanted: Move, plays: [Play]) -> Int? {
+  var reached = Set.of<(StateId, Bool)>([("s", false)]), moves = 0
+  loop {
+    var farther = copy reached
+    for (here, has_made_it) in reached {
+      for play in plays {
+        for event in play.events {
+          if has_made_it and event is :win(win) and win.state == here { return moves }
+          if event is :move(move) and move.before == here {
+            farther.add((move.after, has_made_it or move == wanted))
+          }
+        }
+      }
+    }
+
+    if farther.size == reached.size { return none }
+    reached = farther
+    moves += 1
+  }
+}
+
+fn moves_along(path: [StateId]) -> List<Move> {
+  List.filled_by(Size(path.size - 1), i => Move { before: path[i], after: path[i + 1] })
+}
+
+// Compares the list with README.md's definition, for each intended length up to `longest`.
+fn expect_the_defined_shortcuts(plays: List<Play>, longest: Int) {
   map = StateMap(plays)
   solutions = all_solutions(plays, ["s"])
-  for intended in 1..8 {
+  fewest = Map.of(map.moves.keys(), move => (move, fewest_moves_with(move, plays)))
+
+  // For each move, those of the shortest solutions through it that repeat no state.
+  var choices = Map<Move, List<List<StateId>>>()
+  for path in solutions {
+    for move in moves_along(path) {
+      if fewest.get(move) is some(some(moves)) and moves == path.size - 1 {
+        choices.get_or_insert(move, []).push(path)
+      }
+    }
+  }
+
+  for intended in 1..=longest {
     short = solutions.filter(path => path.size - 1 < intended)
     found = find(map, "s", intended, 0, 1_000)
     expect found.all(path => short.has(path)) and Set.of(found).size == found.size
     expect found.map(path => path.size).is_sorted()
     expect found.first()?.size == short.map(path => path.size).min()
 
-    // Each move of every shortest solution is shown.
-    for path in short.filter(path => path.size == found[0].size) {
-      for i in 1..path.size {
-        expect found.any(
-          shown => shown.find(path[i - 1]) is some(at) and shown.get(at + 1) == path[i]
-        )
-      }
+    // No move is missed.
+    for _, tied in choices {
+      expect tied.any(path => found.has(path)) == (tied[0].size - 1 < intended)
     }
+
+    // Nothing else is listed, but for a win that takes no moves.
+    expect found.all(path => path.size == 1 or choices.any((_, tied) => tied.has(path)))
+    expect find(map, "s", intended, 0, 3) + find(map, "s", intended, 3, 1_000) == found
   }
+}
+
+test "shortcuts agree with a search of every path" (attempts: List<(List<Action>, Outcome)>) {
+  expect_the_defined_shortcuts(plays_of(["1 2 3 4 win"]) + generated_plays(attempts), 7)
+}
+
+// Attempts at a level whose states are in rows. Most moves go on to the next row, so many solutions
+// tie, and the rest fall back, so the way to a move often runs into the way on from it.
+fn tangled_scripts(edit rng: random.Rng) -> List<Text> {
+  (rows, width) = (3 + rng.below(4), 2 + rng.below(3))
+  var scripts = List<Text>()
+  for _ in 0..2 + rng.below(4) {
+    var script = "", row = 0
+    while row < rows {
+      script.add("{row}.{rng.below(width)} ")
+      row = if rng.below(5) == 0 { rng.below(row + 1) } else { row + 1 }
+    }
+
+    scripts.push(script + if rng.below(4) == 0 { "quit" } else { "win" })
+  }
+
+  scripts
+}
+
+test "shortcuts agree with that search where many solutions tie" (seed: u64) {
+  var rng = random.new(seed)
+  expect_the_defined_shortcuts(plays_of(tangled_scripts(edit rng)), 16)
+}
+
+test "which moves are shown doesn't depend on the order of the attempts" (seed: u64) {
+  var rng = random.new(seed)
+  var scripts = tangled_scripts(edit rng)
+  shown = moves_shown(scripts)
+  rng.shuffle(edit scripts)
+  expect moves_shown(scripts) == shown
+}
+
+fn moves_shown(scripts: [Text]) -> Set<Move> {
+  Set.of(find(StateMap(plays_of(scripts)), "s", 100, 0, 1_000).flat_map(path => moves_along(path)))
 }
