@@ -6,7 +6,7 @@
 - **When has someone given up?** A build can't always say so. Here it's a `quit` event, or 30
   minutes without an event.
 - **Is "any solution shorter than they intended" every such path?** There can be exponentially
-  many, mostly mixes of one another. Here it's the shortest through each recorded move.
+  many, mostly mixes of one another. Here it's a shortest one through each recorded move.
 - **Who may be a tester?** Here a server belongs to one studio, which makes every account, so that
   strangers can't spoil its maps.
 
@@ -20,6 +20,8 @@
    be won in fewer moves than I intended, I'm told.
 5. An outside tester sees only their own attempts, and nobody can add to someone else's.
 6. Events that the service has accepted are never lost in a crash, or counted twice after a retry.
+7. Every shortcut is shorter than I intended, and visits no state twice.
+8. Whether a move has a shortcut in the list doesn't depend on the order of the attempts.
 
 ## Other rules
 - A revision has to be declared before it's played. Once it has attempts, its start can't change

@@ -138,12 +138,6 @@ fn sources_of(moves: Set<Move>) -> Map<StateId, List<StateId>> {
 // Returns none if no moves lead from `state` to a goal.
 pub fn Distances.get(self, state: StateId) -> Size? { @hops.get(state)?.distance }
 
-// The state after this one on its route. A goal has none.
-pub fn Distances.next(self, state: StateId) -> StateId? {
-  hop = try @hops.get(state)
-  if hop.distance > 0 { hop.next } else { none }
-}
-
 // Returns the states along a shortest way to a goal, including both ends.
 pub fn Distances.route(self, from: StateId) -> List<StateId>? {
   claim (result is none) == (@get(from) is none)

@@ -1,10 +1,15 @@
 // Solutions that are shorter than the designer intended.
 //
-// There can be exponentially many, so this takes the shortest through each recorded move: the
-// quickest way to that move, and then the quickest way on to a win.
-import ./distances { Distances }
+// There can be exponentially many, so this shows one for each recorded move: a shortest solution
+// through that move, if any of the shortest visits no state twice.
 import ./play { Move, StateId }
+import ./shortest_ways { Id, Link, Ways }
 import ./state_map { is_solution, StateMap }
+import ./tie_search { Search }
+
+spec fn has_no_repeat(path: [StateId]) -> Bool {
+  every later in 0..path.size { not path[..later].has(path[later]) }
+}
 
 // Returns up to `count` shortcuts, shortest first, after leaving out the first `skip`.
 pub fn find(
@@ -15,7 +20,7 @@ pub fn find(
   count: Size,
 ) -> List<List<StateId>> {
   claim every path in result {
-    is_solution(path, start, map.plays) and path.size - 1 < intended
+    is_solution(path, start, map.plays) and path.size - 1 < intended and has_no_repeat(path)
   }
 
   // If the level can be won too soon, the designer is shown the quickest way.
@@ -26,90 +31,51 @@ pub fn find(
   shortest = map.solution(start) else return []
   if shortest.size - 1 >= intended or count == 0 { return [] }
 
-  var found: List<List<StateId>> = if skip == 0 { [shortest] } else { [] }
-  var passed = 1
-  from_start = Distances(backward(map.moves), Set.of([start]))
-  for move in candidates(map, from_start, intended) {
-    if found.size == count { break }
-    if passes_a_state_twice(map, from_start, move) { continue }
+  var found = List<List<StateId>>(), passed = 1
+  if skip == 0 { found.push(checked(shortest, map, start, intended)) }
 
-    path = solution_through(map, from_start, start, move) else panic("a candidate has both ways")
-    if path == shortest { continue }
-    if passed >= skip { found.push(path) }
+  ways = Ways(map, start, intended)
+  var search = Search(), shown = Set<(Id, Id)>()
+  for link in ways.links {
+    if found.size == count { break }
+
+    // Shortcuts come shortest first, so an earlier one with this move is a shortest through it.
+    if shown.has((link.before, link.after)) or is_on(shortest, ways, link) { continue }
+
+    ids = search.solution_through(ways, link) else continue
+    for i in 1..ids.size { shown.add((ids[i - 1], ids[i])) }
+    if passed >= skip {
+      found.push(checked(ids.map(id => ways.nodes[id].state), map, start, intended))
+    }
+
     passed += 1
   }
 
   found
 }
 
-fn backward(moves: Set<Move>) -> Set<Move> {
-  claim every move in result { moves.has(Move { before: move.after, after: move.before }) }
-
-  var turned = Set<Move>()
-  for move in moves { turned.put(Move { before: move.after, after: move.before }) }
-  turned
+fn is_on(shortest: [StateId], ways: Ways, link: Link) -> Bool {
+  place = link.before.from_start
+  shortest.get(place) == link.before.state and shortest.get(place + 1) == link.after.state
 }
 
-fn length_through(map: StateMap, from_start: Distances, move: Move) -> Int? {
-  (try from_start.get(move.before)) + 1 + (try map.distance(move.after))
-}
-
-// One move for each different solution that's short enough, in the order of their lengths.
-fn candidates(map: StateMap, from_start: Distances, intended: Int) -> List<Move> {
-  claim every move in result {
-    map.moves.has(move)
-      and length_through(map, from_start, move) is some(length)
-      and length < intended
-  }
-
-  var found = List<(Int, Move)>()
-  for move in map.moves {
-    length = length_through(map, from_start, move) else continue
-
-    // If this move is the quickest way to where it leads, the next move has the same solution.
-    is_repeat = from_start.next(move.after) == move.before and map.distance(move.after) != 0
-    if length < intended and not is_repeat { found.push((length, move)) }
-  }
-
-  found.sort_by(((length, _)) => length)
-  found.map(((_, move)) => move)
-}
-
-// Such a solution is only a shorter one with a detour. Most detours are small, so this looks
-// outward from the move, and seldom has to go far.
-fn passes_a_state_twice(map: StateMap, from_start: Distances, move: Move) -> Bool {
-  var seen = Set<StateId>(), earlier: StateId? = move.before, later: StateId? = move.after
-  while earlier is not none or later is not none {
-    if earlier is some(state) {
-      if not seen.add(state) { return true }
-      earlier = from_start.next(state)
-    }
-
-    if later is some(state) {
-      if not seen.add(state) { return true }
-      later = map.next(state)
-    }
-  }
-
-  false
-}
-
-fn solution_through(
+// The search isn't proved, so what it finds is checked before a designer sees it.
+fn checked(
+  take path: List<StateId>,
   map: StateMap,
-  from_start: Distances,
   start: StateId,
-  move: Move,
-) -> List<StateId>? {
-  proved require map.moves.has(move)
-  proved require every goal in from_start.goals { goal == start }
-  proved require every back in from_start.moves {
-    map.moves.has(Move { before: back.after, after: back.before })
+  intended: Int,
+) -> List<StateId> {
+  claim is_solution(result, start, map.plays) and result.size - 1 < intended
+  claim has_no_repeat(result) and result == old path
+
+  if not map.is_solved_by(path, start) { panic("a shortcut is a solution") }
+  if path.size - 1 >= intended { panic("a shortcut is shorter than intended") }
+
+  var seen = Set<Str>()
+  for state in path {
+    if not seen.add(state) { panic("a shortcut visits no state twice") }
   }
 
-  claim if result is some(path) { is_solution(path, start, map.plays) }
-  claim if result is some(path) { length_through(map, from_start, move) == path.size - 1 }
-
-  way_back = try from_start.route(move.before)
-  way_on = try map.solution(move.after)
-  way_back.reversed() + way_on
+  path
 }
