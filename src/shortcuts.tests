@@ -50,6 +50,11 @@ test "a move whose only shortest solution repeats a state has no shortcut" {
   expect in_either_order("b a w", "a b c d w", 10) == ["s a w", "s b a w", "s b c d w"]
 }
 
+test "the way to a move and the way on from it may pass each other twice" {
+  scripts: List<Text> = ["a b c win", "a b c u c", "p q w win", "p q v u v q"]
+  expect shortcuts_in(each(scripts, scripts.reversed()), 8).has("s a b c u v q w")
+}
+
 // Every solution that begins with `path` and repeats no state, straight from the events.
 fn all_solutions(plays: [Play], path: List<StateId>) -> List<List<StateId>> {
   here = path[path.size - 1]
@@ -132,15 +137,15 @@ test "shortcuts agree with a search of every path" (attempts: List<(List<Action>
 }
 
 // Attempts at a level whose states are in rows. Most moves go on to the next row, so many solutions
-// tie, and the rest fall back, so the way to a move often runs into the way on from it.
+// tie, and the rest go to any row, so the way to a move often runs into the way on from it.
 fn tangled_scripts(edit rng: random.Rng) -> List<Text> {
   (rows, width) = (3 + rng.below(4), 2 + rng.below(3))
   var scripts = List<Text>()
-  for _ in 0..2 + rng.below(4) {
+  for _ in 0..3 + rng.below(6) {
     var script = "", row = 0
     while row < rows {
       script.add("{row}.{rng.below(width)} ")
-      row = if rng.below(5) == 0 { rng.below(row + 1) } else { row + 1 }
+      row = if rng.below(4) == 0 { rng.below(rows + 1) } else { row + 1 }
     }
 
     scripts.push(script + if rng.below(4) == 0 { "quit" } else { "win" })

@@ -12,8 +12,12 @@ import ./shortest_ways { Id, Link, Ways }
 
 // What a solution still lacks: the way from the start to `back`, the way from `on` to a win, and
 // any gap between `back` and the move.
-data Ends { back: Id, on: Id, gap: Gap? = none }
-data Gap { from: Id, to: Id }
+data Ends { back: Id, on: Id, gap: Gap = :closed }
+
+// When the ends head toward each other, neither state is safe to leave. So `back` goes past `on`
+// without settling on a way, which opens a gap up to where it stood. The gap is then closed from
+// its other side, which is the direction that `on` goes, so the two can walk side by side.
+type Gap = closed | opening(to: Id) | closing(from: Id, to: Id)
 
 // `path` is the solution being built. Each state has a fixed place in it, so one try overwrites
 // another.
@@ -30,52 +34,53 @@ pub fn Search.solution_through(edit self, ways: Ways, link: Link) -> List<Id>? {
 // Fills in the rest of the path, and returns false if that can't be done.
 // allow(may-not-terminate): each call takes a step along the path, and only a gap is crossed twice.
 fn Search.finish(edit self, ways: Ways, ends: Ends) -> Bool {
-  if is_stuck(ways, ends) or @dead_ends.has(ends) { return false }
-
   (back, on) = (ends.back, ends.on)
+  if back == on or @dead_ends.has(ends) { return false }
+
   @path[back.from_start] = back
   @path[@path.size - 1 - on.to_win] = on
-  is_finished = if is_behind(ways, on, back) {
-    // The ends head toward each other, so neither state is safe to leave. `back` goes past `on`
-    // anyway, and the states that it crosses are a gap, to be chosen afterward.
-    gap = Gap { from: back, to: ends.gap?.to else back }
-    back.befores.any(next => @finish(ways, Ends { back: next, on, gap }))
-  } else if ends.gap is some(gap) {
-    @close_gap(ways, ends, gap)
-  } else if on.to_win > 0 and on.length() >= back.length() {
-    on.afters.any(next => @finish(ways, Ends { back, on: next }))
-  } else {
-    back.from_start == 0 or back.befores.any(next => @finish(ways, Ends { back: next, on }))
+  is_finished = match ends.gap {
+    :opening(to) => @open_gap(ways, ends, to)
+    :closing(from, to) => @close_gap(ways, ends, from, to)
+    :closed if is_behind(ways, on, back) => @open_gap(ways, ends, back)
+    :closed if on.to_win > 0 and on.length() >= back.length() =>
+      @try_each(ways, on.afters, next => Ends { back, on: next })
+    :closed =>
+      back.from_start == 0 or @try_each(ways, back.befores, next => Ends { back: next, on })
   }
 
   if not is_finished { @dead_ends.add(ends) }
   is_finished
 }
 
-// A gap is filled in the direction that `on` goes, side by side with it. Whichever of the two is
-// behind takes the next step.
-fn Search.close_gap(edit self, ways: Ways, ends: Ends, gap: Gap) -> Bool {
-  if is_behind(ways, ends.on, gap.from) {
-    return ends.on.afters.any(next => @finish(ways, Ends { ..ends, on: next }))
-  }
-
-  place = gap.from.from_start
-  if gap.from == gap.to { return @finish(ways, Ends { ..ends, gap: none }) }
-
-  // The way that `back` came is tried first, since it's sure to lead across.
-  is_finished = @path[place] == gap.from and @finish(ways, narrowed(ends, gap, @path[place + 1]))
-    or gap.from.afters.any(next => @finish(ways, narrowed(ends, gap, next)))
-  if is_finished { @path[place] = gap.from }
-  is_finished
+fn Search.try_each(edit self, ways: Ways, choices: [Id], step_to: fn(Id) -> Ends) -> Bool {
+  choices.any(next => @finish(ways, step_to(next)))
 }
 
-fn narrowed(ends: Ends, gap: Gap, from: Id) -> Ends { Ends { ..ends, gap: Gap { ..gap, from } } }
+fn Search.open_gap(edit self, ways: Ways, ends: Ends, to: Id) -> Bool {
+  @try_each(ways, ends.back.befores, next => Ends {
+    back: next,
+    on: ends.on,
+    gap: if is_behind(ways, ends.on, next) { :opening(to) } else { :closing(ends.back, to) },
+  })
+}
 
-// Whether the two halves have met, or the way across a gap has missed its far side.
-fn is_stuck(ways: Ways, ends: Ends) -> Bool {
-  if ends.on == ends.back { return true }
-  gap = ends.gap else return false
-  gap.from == ends.on or (gap.from != gap.to and not is_behind(ways, gap.from, gap.to))
+// Whichever of `from` and `on` is behind takes the next step.
+fn Search.close_gap(edit self, ways: Ways, ends: Ends, from: Id, to: Id) -> Bool {
+  if from == ends.on or (from != to and not is_behind(ways, from, to)) { return false }
+  if is_behind(ways, ends.on, from) {
+    return @try_each(ways, ends.on.afters, next => Ends { ..ends, on: next })
+  }
+
+  if from == to { return @finish(ways, Ends { ..ends, gap: :closed }) }
+
+  // The way that opened the gap is sure to lead across, so it's kept in the path, and tried first.
+  place = from.from_start
+  is_finished = (@path[place] == from
+      and @try_each(ways, [@path[place + 1]], next => Ends { ..ends, gap: :closing(next, to) }))
+    or @try_each(ways, from.afters, next => Ends { ..ends, gap: :closing(next, to) })
+  if is_finished { @path[place] = from }
+  is_finished
 }
 
 // Whether `one` could come before `other` in a solution that's a shortest through each of them.
