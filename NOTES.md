@@ -7,6 +7,8 @@
   minutes without an event.
 - **Is "any solution shorter than they intended" every such path?** There can be exponentially
   many, mostly mixes of one another. Here it's a shortest one through each recorded move.
+- **Should a designer be told when the search for shortcuts reaches its bound?** The reply's form
+  has to stay, so here they aren't. README.md gives the bound.
 - **Who may be a tester?** Here a server belongs to one studio, which makes every account, so that
   strangers can't spoil its maps.
 
@@ -22,6 +24,7 @@
 6. Events that the service has accepted are never lost in a crash, or counted twice after a retry.
 7. Every shortcut is shorter than I intended, and visits no state twice.
 8. Whether a move has a shortcut in the list doesn't depend on the order of the attempts.
+9. The first page of shortcuts on a full revision comes in a few seconds.
 
 ## Other rules
 - A revision has to be declared before it's played. Once it has attempts, its start can't change

@@ -60,3 +60,17 @@ pub fn generated_plays(attempts: [(List<Action>, Outcome)]) -> List<Play> {
     }
   }))
 }
+
+// A level with a move from "u" to "v". The way to it and the way on from it both go down a road of
+// two lanes, where they may change lanes in each row, and then through one of `doors`.
+pub fn road_scripts(rows: Size, doors: [Str]) -> List<Text> {
+  var scripts = List<Text>()
+  for lanes in [["a", "a"], ["a", "b"], ["b", "a"], ["b", "b"]] {
+    road = List.filled_by(rows, row => "{lanes[row % 2]}{row}").join(" ")
+    for door in doors {
+      scripts.append(["p {road} {door} u v", "v {road} {door} q w win"])
+    }
+  }
+
+  scripts + ["undo:u w"]
+}

@@ -18,6 +18,7 @@ pub fn find(
   intended: Int,
   skip: Size,
   count: Size,
+  budget: Size = tie_search.usual_budget,
 ) -> List<List<StateId>> {
   claim every path in result {
     is_solution(path, start, map.plays) and path.size - 1 < intended and has_no_repeat(path)
@@ -35,9 +36,9 @@ pub fn find(
   if skip == 0 { found.push(checked(shortest, map, start, intended)) }
 
   ways = Ways(map, start, intended)
-  var search = Search(), shown = Set<(Id, Id)>()
+  var search = Search(budget), shown = Set<(Id, Id)>()
   for link in ways.links {
-    if found.size == count { break }
+    if found.size == count or search.is_spent() { break }
 
     // Shortcuts come shortest first, so an earlier one with this move is a shortest through it.
     if shown.has((link.before, link.after)) or is_on(shortest, ways, link) { continue }

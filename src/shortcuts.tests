@@ -1,6 +1,6 @@
 import random
 import ./play { Outcome, Play, Win }
-import ./scripts { Action, generated_plays, plays_of }
+import ./scripts { Action, generated_plays, plays_of, road_scripts }
 
 fn shortcuts_in(scripts: [Text], intended: Int, skip: Size = 0, count: Size = 100) -> List<Text> {
   find(StateMap(plays_of(scripts)), "s", intended, skip, count).map(path => path.join(" "))
@@ -53,6 +53,16 @@ test "a move whose only shortest solution repeats a state has no shortcut" {
 test "the way to a move and the way on from it may pass each other twice" {
   scripts: List<Text> = ["a b c win", "a b c u c", "p q w win", "p q v u v q"]
   expect shortcuts_in(each(scripts, scripts.reversed()), 8).has("s a b c u v q w")
+}
+
+test "past its budget the search still settles easy ties, and at twice that the list ends" {
+  hall = List.filled_by(200, i => "hall{i}").join(" ")
+  easy: List<Text> = ["{hall} b a end win", "{hall} a b c end win"]
+  map = StateMap(plays_of(road_scripts(60, ["door"]) + easy))
+  whole = find(map, "s", 1_000, 0, 1_000)
+  expect whole[whole.size - 1].join(" ") == "s {hall} a b c end"
+  expect find(map, "s", 1_000, 0, 1_000, budget: 300) == whole
+  expect find(map, "s", 1_000, 0, 1_000, budget: 50) == whole.filter(path => not path.has("hall0"))
 }
 
 // Every solution that begins with `path` and repeats no state, straight from the events.

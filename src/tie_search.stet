@@ -19,13 +19,30 @@ data Ends { back: Id, on: Id, gap: Gap = :closed }
 // its other side, which is the direction that `on` goes, so the two can walk side by side.
 type Gap = closed | opening(to: Id) | closing(from: Id, to: Id)
 
-// `path` is the solution being built. Each state has a fixed place in it, so one try overwrites
-// another.
-pub type Search { path: List<Id> = [], dead_ends: Set<Ends> = Set() }
+// The bound on the effort, which README.md gives. A step is wasted if it has to be taken back. The
+// search is exact until it has wasted its budget. Then each move still gets a little, so that one
+// tangle doesn't hide the easy shortcuts after it, until as much again is gone.
+pub const usual_budget = 5_000_000
+const allowance_past_budget = 100
 
-pub fn Search.new() -> Search { Search {} }
+// This bounds the memory. Forgetting dead ends only costs steps.
+const max_dead_ends = 1_000_000
 
+pub type Search {
+  budget: Size,
+  wasted: Size = 0,
+  give_up_at: Size = 0,  // what `wasted` may reach during this move
+  dead_ends: Set<Ends> = Set(),
+  path: List<Id> = [],  // Each state has a fixed place in it, so one try overwrites another.
+}
+
+pub fn Search.new(budget: Size) -> Search { Search { budget } }
+
+pub fn Search.is_spent(self) -> Bool { @wasted >= 2 * @budget }
+
+// Returns none if all the shortest solutions through `link` repeat a state, or if it gives up.
 pub fn Search.solution_through(edit self, ways: Ways, link: Link) -> List<Id>? {
+  @give_up_at = max(@budget, @wasted + allowance_past_budget)
   @path.truncate(link.length + 1)
   @path.grow_to(link.length + 1, link.after)
   if @finish(ways, Ends { back: link.before, on: link.after }) { @path } else { none }
@@ -49,12 +66,22 @@ fn Search.finish(edit self, ways: Ways, ends: Ends) -> Bool {
       back.from_start == 0 or @try_each(ways, back.befores, next => Ends { back: next, on })
   }
 
-  if not is_finished { @dead_ends.add(ends) }
+  if not is_finished {
+    if @dead_ends.size == max_dead_ends { @dead_ends.clear() }
+    @dead_ends.add(ends)
+  }
+
   is_finished
 }
 
 fn Search.try_each(edit self, ways: Ways, choices: [Id], step_to: fn(Id) -> Ends) -> Bool {
-  choices.any(next => @finish(ways, step_to(next)))
+  for next in choices {
+    if @wasted >= @give_up_at { break }
+    if @finish(ways, step_to(next)) { return true }
+    @wasted += 1
+  }
+
+  false
 }
 
 fn Search.open_gap(edit self, ways: Ways, ends: Ends, to: Id) -> Bool {

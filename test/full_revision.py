@@ -1,6 +1,6 @@
 #!/usr/bin/env python3
 """Fills one revision of the built server with the longest state IDs, kills the server, and then
-asks for every report."""
+asks for every report. Then fills another with more ties than the search for shortcuts may settle."""
 import http.client
 import json
 import os
@@ -10,7 +10,8 @@ import time
 TESTERS = 10
 EVENTS_EACH = 50_000
 BATCH = 3_000
-REVISION = "/levels/twelve/revisions/r1"
+ROOM = 335
+REVISIONS = "/levels/twelve/revisions"
 PASSWORD = "a long password"
 
 
@@ -43,20 +44,56 @@ def new_tester(boss, name):
     return log_in(name)
 
 
-def begin(token):
-    attempt = call(token, "POST", "/attempts", {"level": "twelve", "revision": "r1"}, 201)
+def begin(token, revision="r1"):
+    attempt = call(token, "POST", "/attempts", {"level": "twelve", "revision": revision}, 201)
     return f"/attempts/{attempt['id']}"
+
+
+def state(name):
+    return name.rjust(128, "x")
+
+
+def moves(states):
+    return [{"type": "move", "before": a, "after": b} for a, b in zip(states, states[1:])]
+
+
+def send(token, events, revision="r1"):
+    """Makes an attempt of these events, and returns its path."""
+    attempt = begin(token, revision)
+    for at in range(0, len(events), BATCH):
+        call(token, "POST", f"{attempt}/events", {"offset": at, "events": events[at:at + BATCH]})
+    return attempt
 
 
 def play(token, name, event_count, wins):
     """Makes an attempt in which every move reaches a new state, and returns its path."""
-    states = ["s"] + [f"{name}-{i}".rjust(128, "x") for i in range(1, event_count)]
-    events = [{"type": "move", "before": a, "after": b} for a, b in zip(states, states[1:])]
-    events.append({"type": "win", "state": states[-1]} if wins else {"type": "quit"})
-    attempt = begin(token)
-    for at in range(0, event_count, BATCH):
-        call(token, "POST", f"{attempt}/events", {"offset": at, "events": events[at:at + BATCH]})
-    return attempt
+    states = ["s"] + [state(f"{name}-{i}") for i in range(1, event_count)]
+    ending = {"type": "win", "state": states[-1]} if wins else {"type": "quit"}
+    return send(token, moves(states) + [ending])
+
+
+def tangle(testers):
+    """Nearly fills r2, and returns its shortcuts."""
+    left, right, hall = (
+        [state(f"{name}-{i}") for i in range(size)]
+        for name, size in [("left", 4_400), ("right", 4_400), ("hall", 8_900)]
+    )
+
+    # The two halves of the third have to pass each other, which takes the search to its deepest.
+    shortcuts = [["s"] + way for way in [left, right, left + right, hall]]
+    for path in shortcuts:
+        send(testers[0], moves(path) + [{"type": "win", "state": path[-1]}], "r2")
+
+    # The others make every move in a huge room off the hall. It has one door, so none of those has
+    # a shortcut.
+    snake = [(x, y) for x in range(ROOM) for y in range(ROOM)[::-1 if x % 2 else 1]]
+    rows, columns = [state(f"{x},{y}") for x, y in snake], [state(f"{y},{x}") for x, y in snake]
+    tour = moves([hall[-2]] + rows + rows[::-1] + columns + columns[::-1] + [hall[-2]])
+    share = EVENTS_EACH - 1
+    for number, at in enumerate(range(0, len(tour), share), start=1):
+        jump = {"type": "undo", "before": "s", "after": tour[at]["before"]}
+        send(testers[number], [jump] + tour[at:at + share], "r2")
+    return shortcuts
 
 
 def refusal(token):
@@ -64,19 +101,20 @@ def refusal(token):
     return call(token, "POST", f"{begin(token)}/events", batch, 409)["error"]
 
 
-def report(boss, path):
+def report(boss, path, revision="r1"):
     began = time.monotonic()
-    reply = call(boss, "GET", REVISION + path)
-    print(f"{path or 'summary'}: {time.monotonic() - began:.1f} s")
+    reply = call(boss, "GET", f"{REVISIONS}/{revision}{path}")
+    print(f"{revision} {path or 'summary'}: {time.monotonic() - began:.1f} s")
     return reply
 
 
 server = start()
 try:
     boss = log_in("boss")
-    call(boss, "PUT", REVISION, {"start": "s", "intended_moves": 10_000}, 201)
-    for number in range(TESTERS):
-        tester = new_tester(boss, f"tester{number}")
+    for revision in ["r1", "r2"]:
+        call(boss, "PUT", f"{REVISIONS}/{revision}", {"start": "s", "intended_moves": 10_000}, 201)
+    testers = [new_tester(boss, f"tester{number}") for number in range(TESTERS)]
+    for number, tester in enumerate(testers):
         play(tester, f"short{number}", 10_000, wins=True)
         long_attempt = play(tester, f"long{number}", EVENTS_EACH - 10_000, wins=number > 0)
     assert refusal(tester) == "player_full"
@@ -96,6 +134,10 @@ try:
     assert [item["status"] for item in report(boss, "/give-ups")["items"]] == ["unproven"]
     assert len(call(tester, "GET", f"{long_attempt}/events")["events"]) == 40_000
     call(boss, "DELETE", long_attempt, status=204)
+
+    expected = tangle(testers)
+    listed = [item["path"] for item in report(boss, "/shortcuts", "r2")["items"]]
+    assert sorted(listed) == sorted(expected)
 
     server.terminate()
     assert server.wait(30) == 0, "the server didn't stop cleanly"
