@@ -168,3 +168,11 @@ pub proof fn no_route_is_shorter(distances: Distances, from: StateId, path: [Sta
 
   if path.size > 1 { no_route_is_shorter(distances, path[1], path[1..]) }
 }
+
+// A move's first state is at most one farther from a goal than its second.
+pub proof fn one_move_farther(distances: Distances, move: Move) {
+  require distances.moves.has(move)
+  claim if distances.get(move.after) is some(after) {
+    distances.get(move.before) is some(before) and before <= after + 1
+  }
+}

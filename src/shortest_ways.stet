@@ -22,16 +22,79 @@ pub fn Node.length(self) -> Int { @from_start + @to_win }
 // A move, and the number of moves in a shortest solution through it.
 pub data Link { before: Id, after: Id, length: Size }
 
-// `links` are in the order of their lengths.
-pub type Ways { pub readonly nodes: List<Node> = [], pub readonly links: List<Link> = [] }
+pub type Ways {
+  pub readonly nodes: List<Node> = [],
+  pub readonly links: List<Link> = [],
+  pub readonly moves: ProofOnly<Set<Move>>,
+}
+  claim every id: Id, node in @nodes {
+    every before in node.befores { leads_back(@nodes, @moves, id, before) }
+  }
+  claim every id: Id, node in @nodes {
+    every after in node.afters { leads_on(@nodes, @moves, id, after) }
+  }
+  claim every link in @links { is_link(@nodes, @moves, link) }
+
+// What a claim can say of an id, even one that's out of range.
+pub spec fn is_node(nodes: [Node], id: Id) -> Bool { Int(id) < nodes.size }
+pub spec fn from_start(nodes: [Node], id: Id) -> Int { nodes.get(Int(id))?.from_start else 0 }
+pub spec fn to_win(nodes: [Node], id: Id) -> Int { nodes.get(Int(id))?.to_win else 0 }
+pub spec fn length(nodes: [Node], id: Id) -> Int { from_start(nodes, id) + to_win(nodes, id) }
+
+pub spec fn is_move(nodes: [Node], moves: Set<Move>, before: Id, after: Id) -> Bool {
+  is_node(nodes, before)
+    and is_node(nodes, after)
+    and moves.has(Move { before: nodes[Int(before)].state, after: nodes[Int(after)].state })
+}
+
+spec fn leads_back(nodes: [Node], moves: Set<Move>, id: Id, before: Id) -> Bool {
+  is_move(nodes, moves, before, id)
+    and from_start(nodes, before) == from_start(nodes, id) - 1
+    and length(nodes, before) <= length(nodes, id)
+}
+
+spec fn leads_on(nodes: [Node], moves: Set<Move>, id: Id, after: Id) -> Bool {
+  is_move(nodes, moves, id, after)
+    and to_win(nodes, after) == to_win(nodes, id) - 1
+    and length(nodes, after) <= length(nodes, id)
+}
+
+pub spec fn is_link(nodes: [Node], moves: Set<Move>, link: Link) -> Bool {
+  is_move(nodes, moves, link.before, link.after)
+    and link.length == from_start(nodes, link.before) + 1 + to_win(nodes, link.after)
+    and link.length >= max(length(nodes, link.before), length(nodes, link.after))
+}
 
 pub fn Ways.new(map: StateMap, start: StateId, intended: Int) -> Ways {
-  from_start = Distances(backward(map.moves), Set.of([start]))
-  var ways = Ways {}, ids = Map<Str, Id>()
-  for (length, before, after) in short_moves(map, from_start, intended) {
+  claim identical(result.moves, map.moves)
+  claim every node in result.nodes {
+    map.distance(node.state) == node.to_win and (node.from_start > 0 or node.state == start)
+  }
+
+  // No state has two nodes.
+  claim every i, one in result.nodes {
+    every j, other in result.nodes { i == j or one.state != other.state }
+  }
+
+  claim every link in result.links { link.length < intended }
+  claim every j in 0..result.links.size {
+    every i in 0..j { result.links[i].length <= result.links[j].length }
+  }
+
+  to_start = Distances(backward(map.moves), Set.of([start]))
+  var ways = Ways { moves: proof_only(map.moves) }, ids = Map<Str, Id>()
+  moves = short_moves(map, to_start, intended)
+  for done, (length, before, after) in moves {
+    invariant identical(ways.moves, map.moves)
+    invariant are_measured(ways.nodes, map, to_start) and are_listed(ways.nodes, ids)
+    invariant ways.links.size == done
+    invariant every i, link in ways.links { link.length == moves[i].0 }
+
+    proof distances.one_move_farther(to_start, Move { before: after, after: before })
+    proof state_map.one_move_farther(map, Move { before, after })
     link = Link {
-      before: ids.get_or_insert_by(before, () => ways.add_node(before, map, from_start)),
-      after: ids.get_or_insert_by(after, () => ways.add_node(after, map, from_start)),
+      before: ids.get_or_insert_by(before, () => ways.add_node(before, map, to_start)),
+      after: ids.get_or_insert_by(after, () => ways.add_node(after, map, to_start)),
       length,
     }
 
@@ -41,17 +104,44 @@ pub fn Ways.new(map: StateMap, start: StateId, intended: Int) -> Ways {
   ways
 }
 
+spec fn are_measured(nodes: [Node], map: StateMap, to_start: Distances) -> Bool {
+  every node in nodes {
+    to_start.get(node.state) == node.from_start and map.distance(node.state) == node.to_win
+  }
+}
+
+spec fn are_listed(nodes: [Node], ids: Map<Str, Id>) -> Bool {
+  every i, node in nodes { ids.get(node.state) is some(id) and Int(id) == i }
+    and every state, id in ids { is_node(nodes, id) and nodes[Int(id)].state == state }
+}
+
 fn backward(moves: Set<Move>) -> Set<Move> {
+  claim every move in moves { result.has(Move { before: move.after, after: move.before }) }
+
   var turned = Set<Move>()
   for move in moves { turned.put(Move { before: move.after, after: move.before }) }
   turned
 }
 
 // The length and the two states of each move that has a short enough solution, in that order.
-fn short_moves(map: StateMap, from_start: Distances, intended: Int) -> List<(Size, Str, Str)> {
+fn short_moves(map: StateMap, to_start: Distances, intended: Int) -> List<(Size, Str, Str)> {
+  claim every (length, before, after) in result {
+    1 <= before.size <= 128
+      and 1 <= after.size <= 128
+      and map.moves.has(Move { before, after })
+      and to_start.get(before) is some(moves_before)
+      and map.distance(after) is some(moves_after)
+      and length == moves_before + 1 + moves_after
+      and length < intended
+  }
+
+  claim every j in 0..result.size {
+    every i in 0..j { result[i].0 <= result[j].0 }
+  }
+
   var found = List<(Size, Str, Str)>()
   for move in map.moves {
-    moves_before = from_start.get(move.before) else continue
+    moves_before = to_start.get(move.before) else continue
     moves_after = map.distance(move.after) else continue
     length = moves_before + 1 + moves_after
     if length < intended { found.push((length, move.before, move.after)) }
@@ -61,10 +151,10 @@ fn short_moves(map: StateMap, from_start: Distances, intended: Int) -> List<(Siz
   found
 }
 
-fn Ways.add_node(edit self, state: StateId, map: StateMap, from_start: Distances) -> Id {
+fn Ways.add_node(edit self, state: StateId, map: StateMap, to_start: Distances) -> Id {
   @nodes.push(Node {
     state,
-    from_start: from_start.get(state) else panic("a solution's states can be reached"),
+    from_start: to_start.get(state) else panic("a solution's states can be reached"),
     to_win: map.distance(state) else panic("a solution's states are solvable"),
   })
 
@@ -72,6 +162,15 @@ fn Ways.add_node(edit self, state: StateId, map: StateMap, from_start: Distances
 }
 
 fn Ways.add_link(edit self, link: Link) {
+  proved require is_link(@nodes, @moves, link)
+  claim identical(@moves, old @moves) and @links == old @links + [link]
+  claim @nodes.size == old @nodes.size
+  claim every i, node in old @nodes {
+    @nodes[i].state == node.state
+      and @nodes[i].from_start == node.from_start
+      and @nodes[i].to_win == node.to_win
+  }
+
   if link.length == @nodes[link.after].length() { @nodes[link.after].befores.push(link.before) }
   if link.length == @nodes[link.before].length() { @nodes[link.before].afters.push(link.after) }
   @links.push(link)

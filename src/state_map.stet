@@ -101,3 +101,12 @@ pub proof fn no_solution_is_missed(map: StateMap, from: StateId, path: [StateId]
 
   distances.no_route_is_shorter(map.to_win, from, path)
 }
+
+pub proof fn one_move_farther(map: StateMap, move: Move) {
+  require map.moves.has(move)
+  claim if map.distance(move.after) is some(after) {
+    map.distance(move.before) is some(before) and before <= after + 1
+  }
+
+  distances.one_move_farther(map.to_win, move)
+}
