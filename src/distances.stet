@@ -176,3 +176,27 @@ pub proof fn one_move_farther(distances: Distances, move: Move) {
     distances.get(move.before) is some(before) and before <= after + 1
   }
 }
+
+// Going from the start to a goal by way of `state` takes at least the start's own distance.
+pub proof fn no_detour_is_shorter(
+  to_start: Distances,
+  to_goal: Distances,
+  start: StateId,
+  state: StateId,
+) {
+  require every goal in to_start.goals { goal == start }
+  require every back in to_start.moves {
+    to_goal.moves.has(Move { before: back.after, after: back.before })
+  }
+
+  claim if to_start.get(state) is some(there) and to_goal.get(state) is some(onward) {
+    to_goal.get(start) is some(distance) and distance <= there + onward
+  }
+
+  decreases to_start.get(state) else 0
+
+  if to_start.hops.get(state) is some(hop) and hop.distance > 0 {
+    one_move_farther(to_goal, Move { before: hop.next, after: state })
+    no_detour_is_shorter(to_start, to_goal, start, hop.next)
+  }
+}

@@ -47,13 +47,13 @@ pub spec fn is_move(nodes: [Node], moves: Set<Move>, before: Id, after: Id) -> B
     and moves.has(Move { before: nodes[Int(before)].state, after: nodes[Int(after)].state })
 }
 
-spec fn leads_back(nodes: [Node], moves: Set<Move>, id: Id, before: Id) -> Bool {
+pub spec fn leads_back(nodes: [Node], moves: Set<Move>, id: Id, before: Id) -> Bool {
   is_move(nodes, moves, before, id)
     and from_start(nodes, before) == from_start(nodes, id) - 1
     and length(nodes, before) <= length(nodes, id)
 }
 
-spec fn leads_on(nodes: [Node], moves: Set<Move>, id: Id, after: Id) -> Bool {
+pub spec fn leads_on(nodes: [Node], moves: Set<Move>, id: Id, after: Id) -> Bool {
   is_move(nodes, moves, id, after)
     and to_win(nodes, after) == to_win(nodes, id) - 1
     and length(nodes, after) <= length(nodes, id)
@@ -65,8 +65,17 @@ pub spec fn is_link(nodes: [Node], moves: Set<Move>, link: Link) -> Bool {
     and link.length >= max(length(nodes, link.before), length(nodes, link.after))
 }
 
+// A solution through any state goes through the start too, so none is shorter than the start's.
+pub spec fn start_is_shortest(nodes: [Node]) -> Bool {
+  every start in nodes {
+    every node in nodes {
+      start.from_start > 0 or start.to_win <= node.from_start + node.to_win
+    }
+  }
+}
+
 pub fn Ways.new(map: StateMap, start: StateId, intended: Int) -> Ways {
-  claim identical(result.moves, map.moves)
+  claim identical(result.moves, map.moves) and start_is_shortest(result.nodes)
   claim every node in result.nodes {
     map.distance(node.state) == node.to_win and (node.from_start > 0 or node.state == start)
   }
@@ -91,7 +100,7 @@ pub fn Ways.new(map: StateMap, start: StateId, intended: Int) -> Ways {
     invariant every i, link in ways.links { link.length == moves[i].0 }
 
     proof distances.one_move_farther(to_start, Move { before: after, after: before })
-    proof state_map.one_move_farther(map, Move { before, after })
+    proof distances.one_move_farther(map.to_win, Move { before, after })
     link = Link {
       before: ids.get_or_insert_by(before, () => ways.add_node(before, map, to_start)),
       after: ids.get_or_insert_by(after, () => ways.add_node(after, map, to_start)),
@@ -99,6 +108,12 @@ pub fn Ways.new(map: StateMap, start: StateId, intended: Int) -> Ways {
     }
 
     ways.add_link(link)
+  }
+
+  prove every node in ways.nodes {
+    map.distance(start) is some(fewest) and fewest <= node.from_start + node.to_win
+  } by {
+    distances.no_detour_is_shorter(to_start, map.to_win, start, node.state)
   }
 
   ways
@@ -117,6 +132,7 @@ spec fn are_listed(nodes: [Node], ids: Map<Str, Id>) -> Bool {
 
 fn backward(moves: Set<Move>) -> Set<Move> {
   claim every move in moves { result.has(Move { before: move.after, after: move.before }) }
+  claim every move in result { moves.has(Move { before: move.after, after: move.before }) }
 
   var turned = Set<Move>()
   for move in moves { turned.put(Move { before: move.after, after: move.before }) }

@@ -21,7 +21,7 @@ pub spec fn is_solution(path: [StateId], from: StateId, plays: [Play]) -> Bool {
 pub type StateMap {
   pub readonly plays: List<Play>,
   pub readonly moves: Set<Move>,
-  to_win: Distances,
+  pub readonly to_win: Distances,
 }
   claim every move: Move { @moves.has(move) == was_recorded(:move(move), @plays) }
   claim every state: StateId {
@@ -100,13 +100,4 @@ pub proof fn no_solution_is_missed(map: StateMap, from: StateId, path: [StateId]
   claim map.distance(from) is some(distance) and distance <= path.size - 1
 
   distances.no_route_is_shorter(map.to_win, from, path)
-}
-
-pub proof fn one_move_farther(map: StateMap, move: Move) {
-  require map.moves.has(move)
-  claim if map.distance(move.after) is some(after) {
-    map.distance(move.before) is some(before) and before <= after + 1
-  }
-
-  distances.one_move_farther(map.to_win, move)
 }

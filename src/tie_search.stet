@@ -8,7 +8,12 @@
 //
 // What the other half can reach follows from `Node.length`, which never rises on the way outward.
 // While it stays the same, each move leads one farther from the start.
-import ./shortest_ways { Id, Link, Ways }
+part proofs/tie_search
+
+import ./shortest_ways {
+  from_start, Id, is_link, is_move, is_node, leads_back, leads_on, length, Link, start_is_shortest,
+  to_win, Ways,
+}
 
 // What a solution still lacks: the way from the start to `back`, the way from `on` to a win, and
 // any gap between `back` and the move.
@@ -18,6 +23,9 @@ data Ends { back: Id, on: Id, gap: Gap = :closed }
 // without settling on a way, which opens a gap up to where it stood. The gap is then closed from
 // its other side, which is the direction that `on` goes, so the two can walk side by side.
 type Gap = closed | opening(to: Id) | closing(from: Id, to: Id)
+
+// Which end takes a step. `open` moves `back` past `on`, and `close` moves the gap's `from`.
+type Step = back | on | open(to: Id) | close(to: Id)
 
 // The bound on the effort, which README.md gives. A step is wasted if it has to be taken back. The
 // search is exact until it has wasted its budget. Then each move still gets a little, so that one
@@ -40,74 +48,126 @@ pub fn Search.new(budget: Size) -> Search { Search { budget } }
 
 pub fn Search.is_spent(self) -> Bool { @wasted >= 2 * @budget }
 
+// Whether `path` goes from the start to a win by recorded moves, and has no state twice.
+pub spec fn is_simple_solution(ways: Ways, path: [Id]) -> Bool {
+  path.size > 0
+    and from_start(ways.nodes, path[0]) == 0
+    and to_win(ways.nodes, path[path.size - 1]) == 0
+    and every id in path { is_node(ways.nodes, id) }
+    and every i in 1..path.size { is_move(ways.nodes, ways.moves, path[i - 1], path[i]) }
+    and every j in 0..path.size {
+      every i in 0..j { path[i] != path[j] }
+    }
+}
+
 // Returns none if all the shortest solutions through `link` repeat a state, or if it gives up.
 pub fn Search.solution_through(edit self, ways: Ways, link: Link) -> List<Id>? {
+  proved require is_link(ways.nodes, ways.moves, link) and start_is_shortest(ways.nodes)
+  claim if result is some(path) {
+    is_simple_solution(ways, path) and path.size == link.length + 1
+  }
+
+  claim if result is some(path) {
+    place = from_start(ways.nodes, link.before)
+    path[place] == link.before and path[place + 1] == link.after
+  }
+
   @give_up_at = max(@budget, @wasted + allowance_past_budget)
   @path.truncate(link.length + 1)
   @path.grow_to(link.length + 1, link.after)
-  if @finish(ways, Ends { back: link.before, on: link.after }) { @path } else { none }
+  if not @finish(ways, Ends { back: link.before, on: link.after }) { return none }
+
+  proof halves_join(ways, @path, link)
+  @path
 }
 
 // Fills in the rest of the path, and returns false if that can't be done.
 // allow(may-not-terminate): each call takes a step along the path, and only a gap is crossed twice.
 fn Search.finish(edit self, ways: Ways, ends: Ends) -> Bool {
+  proved require is_under_way(ways, @path, ends)
+  claim keeps_the_middle(ways, old @path, @path, ends, result)
+  claim if result { is_finished(ways, @path, ends) }
+
   (back, on) = (ends.back, ends.on)
   if back == on or @dead_ends.has(ends) { return false }
 
   @path[back.from_start] = back
   @path[@path.size - 1 - on.to_win] = on
-  is_finished = match ends.gap {
-    :opening(to) => @open_gap(ways, ends, to)
+  prove is_under_way(ways, @path, ends)
+  is_done = match ends.gap {
+    :opening(to) => @try_each(ways, ends, :open(to), back.befores)
     :closing(from, to) => @close_gap(ways, ends, from, to)
-    :closed if is_behind(ways, on, back) => @open_gap(ways, ends, back)
+    :closed if is_behind(ways, on, back) => @try_each(ways, ends, :open(back), back.befores)
     :closed if on.to_win > 0 and on.length() >= back.length() =>
-      @try_each(ways, on.afters, next => Ends { back, on: next })
-    :closed =>
-      back.from_start == 0 or @try_each(ways, back.befores, next => Ends { back: next, on })
+      @try_each(ways, ends, :on, on.afters)
+    :closed => back.from_start == 0 or @try_each(ways, ends, :back, back.befores)
   }
 
-  if not is_finished {
+  if not is_done {
     if @dead_ends.size == max_dead_ends { @dead_ends.clear() }
     @dead_ends.add(ends)
   }
 
-  is_finished
+  is_done
 }
 
-fn Search.try_each(edit self, ways: Ways, choices: [Id], step_to: fn(Id) -> Ends) -> Bool {
+fn Search.try_each(edit self, ways: Ways, ends: Ends, step: Step, choices: [Id]) -> Bool {
+  proved require is_under_way(ways, @path, ends) and is_safe(ways, @path, ends, step)
+  proved require every next in choices { is_choice(ways, ends, step, next) }
+  claim keeps_the_middle(ways, old @path, @path, ends, result)
+  claim if result { is_finished(ways, settled(ways, @path, ends, step), ends) }
+
   for next in choices {
+    invariant is_under_way(ways, @path, ends) and is_safe(ways, @path, ends, step)
+    invariant keeps_the_middle(ways, old @path, @path, ends, false)
+
     if @wasted >= @give_up_at { break }
-    if @finish(ways, step_to(next)) { return true }
+
+    spec before = @path
+    farther = ends.after(ways, step, next)
+    proof step_is_taken(ways, before, ends, step, next)
+    if @finish(ways, farther) {
+      proof step_is_kept(ways, before, @path, ends, step, next)
+      return true
+    }
+
+    proof step_is_taken_back(ways, before, @path, ends, step, next)
     @wasted += 1
   }
 
   false
 }
 
-fn Search.open_gap(edit self, ways: Ways, ends: Ends, to: Id) -> Bool {
-  @try_each(ways, ends.back.befores, next => Ends {
-    back: next,
-    on: ends.on,
-    gap: if is_behind(ways, ends.on, next) { :opening(to) } else { :closing(ends.back, to) },
-  })
+fn Ends.after(self, ways: Ways, step: Step, next: Id) -> Ends {
+  claim result == stepped(ways, self, step, next)
+
+  match step {
+    :back => Ends { ..self, back: next }
+    :on => Ends { ..self, on: next }
+    :open(to) if is_behind(ways, @on, next) => Ends { ..self, back: next, gap: :opening(to) }
+    :open(to) => Ends { ..self, back: next, gap: :closing(@back, to) }
+    :close(to) => Ends { ..self, gap: :closing(next, to) }
+  }
 }
 
 // Whichever of `from` and `on` is behind takes the next step.
 fn Search.close_gap(edit self, ways: Ways, ends: Ends, from: Id, to: Id) -> Bool {
-  if from == ends.on or (from != to and not is_behind(ways, from, to)) { return false }
-  if is_behind(ways, ends.on, from) {
-    return @try_each(ways, ends.on.afters, next => Ends { ..ends, on: next })
-  }
+  proved require ends.gap == :closing(from, to) and ends.back != ends.on
+  proved require is_under_way(ways, @path, ends)
+    and @path[place_of_on(ways, @path, ends)] == ends.on
+  claim keeps_the_middle(ways, old @path, @path, ends, result)
+  claim if result { is_finished(ways, @path, ends) }
 
+  if from == ends.on or (from != to and not is_behind(ways, from, to)) { return false }
+  if is_behind(ways, ends.on, from) { return @try_each(ways, ends, :on, ends.on.afters) }
   if from == to { return @finish(ways, Ends { ..ends, gap: :closed }) }
 
   // The way that opened the gap is sure to lead across, so it's kept in the path, and tried first.
   place = from.from_start
-  is_finished = (@path[place] == from
-      and @try_each(ways, [@path[place + 1]], next => Ends { ..ends, gap: :closing(next, to) }))
-    or @try_each(ways, from.afters, next => Ends { ..ends, gap: :closing(next, to) })
-  if is_finished { @path[place] = from }
-  is_finished
+  is_done = (@path[place] == from and @try_each(ways, ends, :close(to), [@path[place + 1]]))
+    or @try_each(ways, ends, :close(to), from.afters)
+  if is_done { @path[place] = from }
+  is_done
 }
 
 // Whether `one` could come before `other` in a solution that's a shortest through each of them.
