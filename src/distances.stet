@@ -138,6 +138,13 @@ fn sources_of(moves: Set<Move>) -> Map<StateId, List<StateId>> {
 // Returns none if no moves lead from `state` to a goal.
 pub fn Distances.get(self, state: StateId) -> Size? { @hops.get(state)?.distance }
 
+// Each state of `path` is one nearer to a goal than the one before, so none comes twice.
+pub spec fn counts_down(path: [StateId], distances: Distances, last: Int) -> Bool {
+  every i, state in path {
+    distances.get(state) is some(distance) and distance == last + path.size - 1 - i
+  }
+}
+
 // Returns the states along a shortest way to a goal, including both ends.
 pub fn Distances.route(self, from: StateId) -> List<StateId>? {
   claim (result is none) == (@get(from) is none)
@@ -147,12 +154,15 @@ pub fn Distances.route(self, from: StateId) -> List<StateId>? {
       and path.size == distance + 1
   }
 
+  claim if result is some(path) { counts_down(path, self, 0) }
+
   var hop = try @hops.get(from)
   var path: List<StateId> = [from]
   while hop.distance > 0 {
     invariant path.size > 0 and path[0] == from and follows(path, @moves)
     invariant @hops.get(path[path.size - 1]) == hop
     invariant @get(from) is some(distance) and path.size + hop.distance == distance + 1
+    invariant counts_down(path, self, hop.distance)
 
     path.push(hop.next)
     hop = @hops.get(hop.next) else panic("a hop leads to another")

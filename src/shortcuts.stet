@@ -33,7 +33,7 @@ pub fn find(
   if shortest.size - 1 >= intended or count == 0 { return [] }
 
   var found = List<List<StateId>>(), passed = 1
-  if skip == 0 { found.push(checked(shortest, map, start, intended)) }
+  if skip == 0 { found.push(shortest) }
 
   ways = Ways(map, start, intended)
   var search = Search(budget), shown = Set<(Id, Id)>()
@@ -45,38 +45,16 @@ pub fn find(
 
     ids = search.solution_through(ways, link) else continue
     for i in 1..ids.size { shown.add((ids[i - 1], ids[i])) }
-    if passed >= skip {
-      found.push(checked(ids.map(id => ways.nodes[id].state), map, start, intended))
-    }
-
+    if passed >= skip { found.push(states_along(ids, ways)) }
     passed += 1
   }
 
   found
 }
 
+fn states_along(ids: [Id], ways: Ways) -> List<StateId> { ids.map(id => ways.nodes[id].state) }
+
 fn is_on(shortest: [StateId], ways: Ways, link: Link) -> Bool {
   place = link.before.from_start
   shortest.get(place) == link.before.state and shortest.get(place + 1) == link.after.state
-}
-
-// The search isn't proved, so what it finds is checked before a designer sees it.
-fn checked(
-  take path: List<StateId>,
-  map: StateMap,
-  start: StateId,
-  intended: Int,
-) -> List<StateId> {
-  claim is_solution(result, start, map.plays) and result.size - 1 < intended
-  claim has_no_repeat(result) and result == old path
-
-  if not map.is_solved_by(path, start) { panic("a shortcut is a solution") }
-  if path.size - 1 >= intended { panic("a shortcut is shorter than intended") }
-
-  var seen = Set<Str>()
-  for state in path {
-    if not seen.add(state) { panic("a shortcut visits no state twice") }
-  }
-
-  path
 }

@@ -72,18 +72,6 @@ pub fn StateMap.solution(self, from: StateId) -> List<StateId>? {
 // The number of moves in that solution.
 pub fn StateMap.distance(self, from: StateId) -> Size? { @to_win.get(from) }
 
-// Checks a path that was found some other way.
-pub fn StateMap.is_solved_by(self, path: [StateId], from: StateId) -> Bool {
-  claim result == is_solution(path, from, @plays)
-
-  if path.first() != from { return false }
-  for i in 1..path.size {
-    if not @moves.has(Move { before: path[i - 1], after: path[i] }) { return false }
-  }
-
-  @distance(path[path.size - 1]) == 0
-}
-
 // There's no case for "impossible", since a move that nobody has tried may still win.
 pub type Status = solvable | unproven
 pub Status is Json

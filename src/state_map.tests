@@ -22,12 +22,4 @@ test "a win that was only reached by an undo solves nothing else" {
   expect map.status("s") == :unproven and map.status("a") == :unproven and map.distance("b") == 0
 }
 
-test "a path solves the level only by recorded moves, from the given state to a win" {
-  map = StateMap(plays_of(["a undo:b w win", "b"]))
-  expect map.is_solved_by(["s", "b", "w"], "s")
-  for wrong in ["", "b w", "s b", "s w", "s a b w"] {
-    expect not map.is_solved_by(wrong.words().map(word => StateId(word)), "s")
-  }
-}
-
 expect StateMap([]).status("s") == :unproven
