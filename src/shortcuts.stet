@@ -11,6 +11,15 @@ spec fn has_no_repeat(path: [StateId]) -> Bool {
   every later in 0..path.size { not path[..later].has(path[later]) }
 }
 
+// Each path comes once, and the shortest come first.
+spec fn is_in_order(paths: [List<StateId>]) -> Bool {
+  every later in 0..paths.size {
+    every earlier in 0..later {
+      paths[earlier] != paths[later] and paths[earlier].size <= paths[later].size
+    }
+  }
+}
+
 // Returns up to `count` shortcuts, shortest first, after leaving out the first `skip`.
 pub fn find(
   map: StateMap,
@@ -23,6 +32,8 @@ pub fn find(
   claim every path in result {
     is_solution(path, start, map.plays) and path.size - 1 < intended and has_no_repeat(path)
   }
+
+  claim is_in_order(result)
 
   // If the level can be won too soon, the designer is shown the quickest way.
   claim if skip == 0 and count > 0 and map.distance(start) is some(best) and best < intended {
@@ -37,19 +48,46 @@ pub fn find(
 
   ways = Ways(map, start, intended)
   var search = Search(budget), shown = Set<(Id, Id)>()
-  for link in ways.links {
+  for done, link in ways.links {
+    invariant is_in_order(found)
+    invariant every path in found { path == shortest or is_shown(path, ways, shown) }
+    invariant every path in found {
+      every later in ways.links[done..] { path.size <= later.length + 1 }
+    }
+
     if found.size == count or search.is_spent() { break }
 
     // Shortcuts come shortest first, so an earlier one with this move is a shortest through it.
     if shown.has((link.before, link.after)) or is_on(shortest, ways, link) { continue }
 
     ids = search.solution_through(ways, link) else continue
-    for i in 1..ids.size { shown.add((ids[i - 1], ids[i])) }
+    show(edit shown, ids)
     if passed >= skip { found.push(states_along(ids, ways)) }
     passed += 1
   }
 
   found
+}
+
+// Whether `shown` has each of the path's moves.
+spec fn is_shown(path: [StateId], ways: Ways, shown: Set<(Id, Id)>) -> Bool {
+  every i in 1..path.size {
+    every link in ways.links {
+      if makes(path, i - 1, ways, link) { shown.has((link.before, link.after)) }
+    }
+  }
+}
+
+spec fn makes(path: [StateId], place: Int, ways: Ways, link: Link) -> Bool {
+  path.get(place) == ways.nodes.get(Int(link.before))?.state
+    and path.get(place + 1) == ways.nodes.get(Int(link.after))?.state
+}
+
+fn show(edit shown: Set<(Id, Id)>, ids: [Id]) {
+  claim every move in old shown { shown.has(move) }
+  claim every i in 1..ids.size { shown.has((ids[i - 1], ids[i])) }
+
+  for i in 1..ids.size { shown.add((ids[i - 1], ids[i])) }
 }
 
 fn states_along(ids: [Id], ways: Ways) -> List<StateId> { ids.map(id => ways.nodes[id].state) }

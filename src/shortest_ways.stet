@@ -85,7 +85,10 @@ pub fn Ways.new(map: StateMap, start: StateId, intended: Int) -> Ways {
     every j, other in result.nodes { i == j or one.state != other.state }
   }
 
-  claim every link in result.links { link.length < intended }
+  claim every link in result.links {
+    map.distance(start) is some(fewest) and fewest <= link.length < intended
+  }
+
   claim every j in 0..result.links.size {
     every i in 0..j { result.links[i].length <= result.links[j].length }
   }
