@@ -2,8 +2,10 @@
 //
 // There can be exponentially many, so this shows one for each recorded move: a shortest solution
 // through that move, if any of the shortest visits no state twice.
+must only panic explicitly
+
 import ./play { Move, StateId }
-import ./shortest_ways { Id, Link, Ways }
+import ./shortest_ways { Id, is_node, Link, Ways }
 import ./state_map { is_solution, StateMap }
 import ./tie_search { Search }
 
@@ -24,7 +26,7 @@ spec fn is_in_order(paths: [List<StateId>]) -> Bool {
 pub fn find(
   map: StateMap,
   start: StateId,
-  intended: Int,
+  intended: Size,
   skip: Size,
   count: Size,
   budget: Size = tie_search.usual_budget,
@@ -90,9 +92,15 @@ fn show(edit shown: Set<(Id, Id)>, ids: [Id]) {
   for i in 1..ids.size { shown.add((ids[i - 1], ids[i])) }
 }
 
-fn states_along(ids: [Id], ways: Ways) -> List<StateId> { ids.map(id => ways.nodes[id].state) }
+fn states_along(ids: [Id], ways: Ways) -> List<StateId> {
+  proved require every id in ids { is_node(ways.nodes, id) }
+
+  ids.map(id => ways.nodes[id].state)
+}
 
 fn is_on(shortest: [StateId], ways: Ways, link: Link) -> Bool {
+  proved require ways.links.has(link)
+
   place = link.before.from_start
   shortest.get(place) == link.before.state and shortest.get(place + 1) == link.after.state
 }

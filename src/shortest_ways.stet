@@ -2,6 +2,8 @@
 //
 // It has only the moves and states of solutions that are shorter than intended. They're ordered by
 // their names, so nothing that's worked out from it depends on who played first.
+must only panic explicitly
+
 import ./distances { Distances }
 import ./play { Move, StateId }
 import ./state_map { StateMap }
@@ -74,7 +76,7 @@ pub spec fn start_is_shortest(nodes: [Node]) -> Bool {
   }
 }
 
-pub fn Ways.new(map: StateMap, start: StateId, intended: Int) -> Ways {
+pub fn Ways.new(map: StateMap, start: StateId, intended: Size) -> Ways {
   claim identical(result.moves, map.moves) and start_is_shortest(result.nodes)
   claim every node in result.nodes {
     map.distance(node.state) == node.to_win and (node.from_start > 0 or node.state == start)
@@ -143,7 +145,7 @@ fn backward(moves: Set<Move>) -> Set<Move> {
 }
 
 // The length and the two states of each move that has a short enough solution, in that order.
-fn short_moves(map: StateMap, to_start: Distances, intended: Int) -> List<(Size, Str, Str)> {
+fn short_moves(map: StateMap, to_start: Distances, intended: Size) -> List<(Size, Str, Str)> {
   claim every (length, before, after) in result {
     1 <= before.size <= 128
       and 1 <= after.size <= 128
@@ -171,6 +173,8 @@ fn short_moves(map: StateMap, to_start: Distances, intended: Int) -> List<(Size,
 }
 
 fn Ways.add_node(edit self, state: StateId, map: StateMap, to_start: Distances) -> Id {
+  proved require to_start.get(state) is not none and map.distance(state) is not none
+
   @nodes.push(Node {
     state,
     from_start: to_start.get(state) else panic("a solution's states can be reached"),

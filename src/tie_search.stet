@@ -8,6 +8,8 @@
 //
 // What the other half can reach follows from `Node.length`, which never rises on the way outward.
 // While it stays the same, each move leads one farther from the start.
+must only panic explicitly
+
 part proofs/tie_search
 
 import ./shortest_ways {
@@ -39,7 +41,7 @@ const max_dead_ends = 1_000_000
 pub type Search {
   budget: Size,
   wasted: Size = 0,
-  give_up_at: Size = 0,  // what `wasted` may reach during this move
+  give_up_at: Int = 0,  // what `wasted` may reach during this move
   dead_ends: Set<Ends> = Set(),
   path: List<Id> = [],  // Each state has a fixed place in it, so one try overwrites another.
 }
@@ -139,6 +141,7 @@ fn Search.try_each(edit self, ways: Ways, ends: Ends, step: Step, choices: [Id])
 }
 
 fn Ends.after(self, ways: Ways, step: Step, next: Id) -> Ends {
+  proved require is_node(ways.nodes, @on) and is_node(ways.nodes, next)
   claim result == stepped(ways, self, step, next)
 
   match step {
@@ -172,5 +175,7 @@ fn Search.close_gap(edit self, ways: Ways, ends: Ends, from: Id, to: Id) -> Bool
 
 // Whether `one` could come before `other` in a solution that's a shortest through each of them.
 fn is_behind(ways: Ways, one: Id, other: Id) -> Bool {
+  proved require is_node(ways.nodes, one) and is_node(ways.nodes, other)
+
   one.length() == other.length() and one.from_start < other.from_start
 }
