@@ -2,16 +2,24 @@
 import error
 import server/http
 import server/private_rows { Private }
+import server/saved_state { Tx }
 import ./play { Event, Play }
 import ./state { Attempt, BatchKey, RevisionKey, Role, State }
 
-// Who is asking. The fields are private, so a Viewer can only come from a signed-in caller.
-pub check Viewer { id: Text, rank: Int }
+// Who is asking. Other modules can't make a Viewer, so one can only come from a signed-in caller.
+pub check Viewer { pub readonly id: Text, rank: Int }
 
 pub fn viewer_for(caller: http.SignedIn<Text>) -> Viewer {
   claim result.id == caller.id and result.rank == caller.role
 
   Viewer { id: caller.id, rank: caller.role }
+}
+
+// Whoever a change is made for. A proof about the stored rules can't tell that it's the caller.
+pub fn writer_for(tx: Tx) -> Viewer {
+  claim result.id == tx.user_id and result.rank == tx.role
+
+  Viewer { id: tx.user_id, rank: tx.role }
 }
 
 pub fn designer(caller: http.Staff<Text>) -> Viewer {

@@ -7,7 +7,7 @@ import server/verbs { Verbs }
 import ./access { Viewer }
 import ./paging { Page, Wanted }
 import ./play { Event, Outcome, Progress, StateId }
-import ./state { Attempt, Batch, BatchKey, database, Name, RevisionKey, State }
+import ./state { Attempt, Batch, BatchKey, database, inside, Name, RevisionKey, State }
 
 pub fn add_routes(edit router: http.Router<Text>) {
   router.write("POST /attempts", begin)
@@ -136,23 +136,39 @@ data NewEvents is Json { offset: Size, events: List<Event> }
 fn add_events(caller: SignedIn<Text>, request: Request, id: Str, new: NewEvents) -> Response {
   error.check(not new.events.is_empty(), "a batch needs at least one event")
   database.write(request, caller, (state, tx) => {
-    viewer = access.viewer_for(caller)
-    var attempt = access.own_attempt(state, viewer, id)
-    key: BatchKey = (attempt.revision.0, attempt.revision.1, id, new.offset)
-    batch = Private(tx.user_id, Batch { events: new.events })
-
-    is_retry = state.batches.get(key) == batch
-    if not is_retry {
-      revision = state.revisions.get(attempt.revision) else panic("a played revision is kept")
-      advance(edit attempt.progress, revision.start, new)
-      attempt.last_heard_at = tx.now
-      state.attempts.put(id, Private(tx.user_id, attempt))
-      state.batches.insert(key, batch)
-      check_quotas(state, tx.user_id, attempt.revision)
-    }
-
+    attempt = record(edit state, access.writer_for(tx), id, new, tx.now)
     http.json_of(200, describe(id, tx.user_id, attempt, tx.now))
   })
+}
+
+// Saves a batch, unless it's a retry, and returns its attempt as it then stands.
+fn record(edit state: State, player: Viewer, id: Str, new: NewEvents, now: Moment) -> Attempt {
+  // Events that are accepted are stored as they were sent, under their attempt's revision.
+  claim if succeeds {
+    inside((old state).attempts.row(id))?.revision is some((level, revision))
+      and inside(state.batches.row((level, revision, id, new.offset)))?.events == new.events
+  }
+
+  claim if succeeds and (old state).is_well_filed() { state.is_well_filed() }
+
+  var attempt = access.own_attempt(state, player, id)
+  prove inside(state.attempts.row(id)) == attempt
+  key: BatchKey = (attempt.revision.0, attempt.revision.1, id, new.offset)
+  batch = Private(player.id, Batch { events: new.events })
+  is_retry = state.batches.get(key) == batch
+  if is_retry { return attempt }
+
+  revision = state.revisions.get(attempt.revision) else panic("a played revision is kept")
+  advance(edit attempt.progress, revision.start, new)
+  attempt.last_heard_at = now
+  state.attempts.put(id, Private(player.id, attempt))
+  state.batches.insert(key, batch)
+  prove inside(state.attempts.row(id))?.revision == inside((old state).attempts.row(id))?.revision
+  prove state.attempts.row(id)?.owner == (old state).attempts.row(id)?.owner
+  prove state.attempts.differs_only_at((old state).attempts, id)
+  prove state.batches.differs_only_at((old state).batches, key)
+  check_quotas(state, player.id, attempt.revision)
+  attempt
 }
 
 fn advance(edit progress: Progress, start: StateId, new: NewEvents) {

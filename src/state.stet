@@ -71,6 +71,26 @@ pub type State {
 
 pub State is store.Tables
 
+// What's in a row, whoever owns it. Only a claim can ask.
+pub spec fn inside<T>(stored: Private<T>?) -> T? {
+  row = try stored
+  row.read(private_rows.read_as(row.owner))
+}
+
+// Each batch belongs to an attempt, has that attempt's player, and is filed under its revision.
+pub spec fn State.is_well_filed(self) -> Bool {
+  every key: BatchKey {
+    if @batches.row(key) is some(batch) {
+      @attempts.row(key.2)?.owner == batch.owner
+        and inside(@attempts.row(key.2)) is some(attempt)
+        and attempt.revision.0 == key.0
+        and attempt.revision.1 == key.1
+    }
+  }
+}
+
+pub proof fn a_new_state_is_well_filed() { claim State {}.is_well_filed() }
+
 pub const database = saved_state.Database<State>.new()
 
 pub State is saved_state.Stored {
@@ -95,24 +115,38 @@ pub State is saved_state.Stored {
       message: "This revision has attempts, so declare a new one to change its start.",
     )
 
+    removed_by_designer =
+      attempts.all_changes(before.attempts, (_, _, new_row) => new_row is not none or is_designer)
+    tx.guard_rule("only a designer removes an attempt", removed_by_designer)
+
     own_attempts = attempts.all_changes(before.attempts, (_, old_row, new_row) => {
-      written = new_row else return is_designer
+      written = new_row else return true
       written.owner == tx.user_id and (old_row is none or old_row?.owner == tx.user_id)
     })
 
-    tx.guard_rule("only its player writes an attempt, and only a designer removes it", own_attempts)
+    kept_own_attempts = tx.keeps_rule("only its player writes an attempt", own_attempts)
+    proved require kept_own_attempts
 
     only_added = batches.all_changes(before.batches, ((_, _, id, _), old_row, new_row) => {
       written = new_row else return not attempts.has(id)
       old_row is none and written.owner == tx.user_id and attempts.get(id)?.owner == tx.user_id
     })
 
-    tx.guard_rule("events are added by their player, and kept as long as their attempt", only_added)
+    kept_events = tx.keeps_rule(
+      "events are added by their player, and kept as long as their attempt",
+      only_added,
+    )
+    proved require kept_events
 
     tx.guard_rule(
       "a player has at most 20,000 attempts",
       attempts.count_by(it => it.player, tx.user_id) <= 20_000,
       message: "You have too many attempts.",
     )
+
+    // This is proved of every route, and never runs. Only state.tests skips the proof.
+    if not tx.skips_proof {
+      proved require if before.is_well_filed() { after.is_well_filed() }
+    }
   }
 }
