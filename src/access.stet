@@ -4,7 +4,8 @@ import server/http
 import server/private_rows { Private }
 import server/saved_state { Tx }
 import ./play { Event, Play }
-import ./state { Attempt, BatchKey, RevisionKey, Role, State }
+import ./state { Attempt, BatchKey, inside, RevisionKey, Role, State }
+import ./state_map { StateMap, was_recorded }
 
 // Who is asking. Other modules can't make a Viewer, so one can only come from a signed-in caller.
 pub check Viewer { pub readonly id: Text, rank: Int }
@@ -23,6 +24,7 @@ pub fn writer_for(tx: Tx) -> Viewer {
 }
 
 pub fn designer(caller: http.Staff<Text>) -> Viewer {
+  require caller.role >= Role.designer.rank  // main.stet says who counts as staff.
   claim result.id == caller.id and result.rank == caller.role
 
   Viewer { id: caller.id, rank: caller.role }
@@ -68,12 +70,39 @@ spec fn is_stored(event: Event, state: State, viewer: Viewer, revision: Revision
   }
 }
 
+spec fn is_under(key: BatchKey, revision: RevisionKey, id: Str) -> Bool {
+  key.0 == revision.0 and key.1 == revision.1 and key.2 == id
+}
+
+// Whether `event` is in a batch that's filed under this revision and attempt.
+spec fn is_filed(event: Event, state: State, revision: RevisionKey, id: Str) -> Bool {
+  any key: BatchKey {
+    is_under(key, revision, id)
+      and inside(state.batches.row(key)) is some(batch)
+      and batch.events.has(event)
+  }
+}
+
 // Returns the events of an attempt that the viewer may see, in order.
 pub fn events(state: State, viewer: Viewer, revision: RevisionKey, id: Str) -> List<Event> {
   claim every event in result { is_stored(event, state, viewer, revision) }
+  claim every event in result { is_filed(event, state, revision, id) }
+  claim every key: BatchKey {
+    if is_under(key, revision, id) and inside(state.batches.row(key)) is some(batch) {
+      every event in batch.events { result.has(event) }
+    }
+  }
 
   var found = List<Event>()
   for row in state.batches.all().under((revision.0, revision.1, id)) {
+    invariant every key: BatchKey {
+      if is_under(key, revision, id)
+          and inside(state.batches.row(key)) is some(done)
+          and not _rest.rows_left().has(key) {
+        every event in done.events { found.has(event) }
+      }
+    }
+
     stored = row.value()
     batch = viewer.read(stored) else panic("a batch has the same owner as its attempt")
     found.extend(batch.events)
@@ -82,16 +111,59 @@ pub fn events(state: State, viewer: Viewer, revision: RevisionKey, id: Str) -> L
   found
 }
 
-// Returns the attempts at one revision that the viewer may see, oldest first.
-pub fn plays(state: State, viewer: Viewer, revision: RevisionKey, now: Moment) -> List<Play> {
+// Whether `event` was accepted for any attempt at this revision, wherever it's filed.
+spec fn was_played(event: Event, state: State, revision: RevisionKey) -> Bool {
+  any key: BatchKey {
+    inside(state.attempts.row(key.2))?.revision == revision
+      and inside(state.batches.row(key)) is some(batch)
+      and batch.events.has(event)
+  }
+}
+
+// Merges everyone's attempts at one revision. Each report starts from this.
+pub fn map_of(state: State, viewer: Viewer, revision: RevisionKey, now: Moment) -> StateMap {
+  proved require viewer.rank >= Role.designer.rank
+
+  // The map has every event that was played on this revision, and no other.
+  claim if state.is_well_filed() {
+    every event: Event {
+      was_recorded(event, result.plays) == was_played(event, state, revision)
+    }
+  }
+
+  StateMap(plays(state, viewer, revision, now))
+}
+
+// Returns the attempts at one revision, oldest first.
+fn plays(state: State, viewer: Viewer, revision: RevisionKey, now: Moment) -> List<Play> {
+  proved require viewer.rank >= Role.designer.rank
   claim every play in result {
     every event in play.events { is_stored(event, state, viewer, revision) }
   }
 
+  claim if state.is_well_filed() {
+    every event: Event {
+      was_recorded(event, result) == was_played(event, state, revision)
+    }
+  }
+
+  attempts = state.attempts.all_with_key(it => it.revision, revision).to_list()
   var found = List<Play>()
-  for (id, stored) in state.attempts.all_with_key(it => it.revision, revision).to_list() {
-    visible = viewer.read(stored) else continue
+  for done, (id, stored) in attempts {
+    invariant found.size == done
+    invariant every i, play in found {
+      every event: Event {
+        play.events.has(event) == is_filed(event, state, revision, attempts[i].0)
+      }
+    }
+
+    visible = viewer.read(stored) else panic("a designer sees every attempt")
     found.push(Play { events: events(state, viewer, revision, id), outcome: visible.outcome(now) })
+  }
+
+  prove every (id, _) in attempts { inside(state.attempts.row(id))?.revision == revision }
+  prove every id: Text {
+    if inside(state.attempts.row(id))?.revision == revision { attempts.map(row => row.0).has(id) }
   }
 
   found

@@ -37,7 +37,7 @@ fn read_map<T: Copy + Owned>(
   now = Clock.now()
   database.read(request, state => {
     design = error.found(state.revisions.get(key))
-    report(design, StateMap(access.plays(state, access.designer(caller), key, now)))
+    report(design, access.map_of(state, access.designer(caller), key, now))
   })
 }
 
