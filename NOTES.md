@@ -1,6 +1,11 @@
 # Notes
 
 ## Open questions
+- **May a tester learn that a revision is full?** `revision_full` depends on everyone's events, so
+  once the others have over 450,000 on a revision, a tester can work out their total by trying
+  batches of different sizes. Hiding that means dropping accepted events (rule 6), having no shared
+  limit (rule 9), or giving each tester a fixed share. Here the limit stays, and that total is the
+  only thing that it gives away.
 - **What is wandering?** The spec doesn't say. Here it's counted in actions and not in seconds, so
   a tea break or a late upload doesn't make a trap. README.md has the exact rule.
 - **When has someone given up?** A build can't always say so. Here it's a `quit` event, or 30

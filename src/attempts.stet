@@ -1,4 +1,6 @@
 // The routes for players' attempts, which game builds call.
+part proofs/privacy
+
 import error
 import json { Json }
 import server/http { Request, Response, SignedIn, Staff }
@@ -192,13 +194,25 @@ fn advance(edit progress: Progress, start: StateId, new: NewEvents) {
 const max_events_on_revision = 500_000
 const max_events_of_player = 50_000
 
+type Quota = of_player | of_revision
+
+// `on_revision` is everyone's events, including the player's.
+fn exceeded_quota(of_player: Size, on_revision: Size) -> Quota? {
+  claim (result is none) == (of_player <= 50_000 and on_revision <= 500_000)
+
+  // This refusal tells a tester something about the others, so it never comes sooner than it must.
+  claim if result is some(:of_revision) { on_revision - of_player > 450_000 }
+
+  if of_player > max_events_of_player { return :of_player }
+  if on_revision > max_events_on_revision { :of_revision } else { none }
+}
+
 fn check_quotas(state: State, player: Str, revision: RevisionKey) {
   of_player = state.attempts.sum_by(it => it.player_on_revision, (player, revision.0, revision.1))
-  if of_player > max_events_of_player {
-    fail error.conflict("you have too many events on this revision", code: "player_full")
-  }
-
-  if state.attempts.sum_by(it => it.revision, revision) > max_events_on_revision {
-    fail error.conflict("this revision has too many events", code: "revision_full")
+  on_revision = state.attempts.sum_by(it => it.revision, revision)
+  quota = exceeded_quota(of_player, on_revision) else return
+  fail match quota {
+    :of_player => error.conflict("you have too many events on this revision", code: "player_full")
+    :of_revision => error.conflict("this revision has too many events", code: "revision_full")
   }
 }

@@ -399,3 +399,19 @@ test "no other tester can tell that Ann has played" with scenarios {
     )
   })
 }
+
+test "no other tester can tell that Ann has sent events" with scenarios {
+  set_time_limit(5m)
+  two_worlds.run(with_level, worlds => {
+    (ann, bo) = (new_member("ann", "tester"), new_member("bo", "tester"))
+    (anns, bos) = (begin(ann), begin(bo))
+    script = "pit undo:s pit restart door win"
+    _ = worlds.secretly(owner: ann, outsiders: [bo, anonymous()], () => send(ann, anns, 0, script))
+
+    // An offset and its events have to agree, so Bo guesses at Ann's here, and then plays them too.
+    for offset in [0, 6] { _ = send(bo, anns, offset, script) }
+    expect send(bo, bos, 0, script).status() == 200
+    expect send(bo, begin(bo), 0, "door").status() == 200
+    worlds.also_get(["/attempts?level=twelve&revision=r1", "/attempts?limit=1"])
+  })
+}
