@@ -1,6 +1,7 @@
 #!/usr/bin/env python3
 """Fills one revision of the built server with the longest state IDs, kills the server, and then
-asks for every report. Then fills another with more ties than the search for shortcuts may settle."""
+asks for every report. Then fills another with more ties than the search for shortcuts may settle.
+Each report has to come within MAX_SECONDS."""
 import http.client
 import json
 import os
@@ -11,6 +12,8 @@ TESTERS = 10
 EVENTS_EACH = 50_000
 BATCH = 3_000
 ROOM = 335
+MAX_SECONDS = 8  # NOTES.md's "a few seconds", with room for a slower machine
+TRIES = 3
 REVISIONS = "/levels/twelve/revisions"
 PASSWORD = "a long password"
 
@@ -22,7 +25,7 @@ def start():
     return server
 
 
-def call(token, method, path, body=None, status=200):
+def fetch(token, method, path, body=None, status=200):
     headers = {"content-type": "application/json"}
     if token:
         headers["authorization"] = f"Bearer {token}"
@@ -32,7 +35,11 @@ def call(token, method, path, body=None, status=200):
     text = reply.read()
     connection.close()
     assert reply.status == status, (method, path, reply.status, text[:200])
-    return json.loads(text or "null")
+    return text
+
+
+def call(token, method, path, body=None, status=200):
+    return json.loads(fetch(token, method, path, body, status) or "null")
 
 
 def log_in(name):
@@ -84,6 +91,13 @@ def tangle(testers):
     for path in shortcuts:
         send(testers[0], moves(path) + [{"type": "win", "state": path[-1]}], "r2")
 
+    # With these the page is nearly full of long paths, and the search still goes on into the room.
+    for number in range(95):
+        path = ["s"] + hall[:-2] + [state(f"exit-{number}")]
+        jump = {"type": "undo", "before": "s", "after": path[-2]}
+        send(testers[0], [jump] + moves(path[-2:]) + [{"type": "win", "state": path[-1]}], "r2")
+        shortcuts.append(path)
+
     # The others make every move in a huge room off the hall. It has one door, so none of those has
     # a shortcut.
     snake = [(x, y) for x in range(ROOM) for y in range(ROOM)[::-1 if x % 2 else 1]]
@@ -102,10 +116,16 @@ def refusal(token):
 
 
 def report(boss, path, revision="r1"):
-    began = time.monotonic()
-    reply = call(boss, "GET", f"{REVISIONS}/{revision}{path}")
-    print(f"{revision} {path or 'summary'}: {time.monotonic() - began:.1f} s")
-    return reply
+    """Nothing is cached, so another try is only quicker if the machine was busy."""
+    name = f"{revision} {path or 'summary'}"
+    for _ in range(TRIES):
+        began = time.monotonic()
+        text = fetch(boss, "GET", f"{REVISIONS}/{revision}{path}")
+        seconds = time.monotonic() - began
+        print(f"{name}: {seconds:.1f} s")
+        if seconds <= MAX_SECONDS:
+            return json.loads(text)
+    raise AssertionError(f"{name} took over {MAX_SECONDS} s, {TRIES} times in a row")
 
 
 server = start()
@@ -138,6 +158,7 @@ try:
     expected = tangle(testers)
     listed = [item["path"] for item in report(boss, "/shortcuts", "r2")["items"]]
     assert sorted(listed) == sorted(expected)
+    assert [len(path) for path in listed] == sorted(len(path) for path in expected)
 
     server.terminate()
     assert server.wait(30) == 0, "the server didn't stop cleanly"
