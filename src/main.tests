@@ -5,6 +5,7 @@ import server/access_test { Customer }
 import server/request_search
 import server/scenarios { Reply, TestClient, anonymous, as_user, kill, start, wait }
 import server/two_worlds
+import ./play { Event, Move }
 import ./scripts { events_of }
 
 const r1 = "/levels/twelve/revisions/r1"
@@ -358,7 +359,96 @@ test "a discarded attempt leaves the map, and a removed tester's attempts stay" 
   })
 }
 
-// Creates one tester. The next three tests find each route by themselves. If one of them can't make
+// Each slot has one attempt at a time. The first two are at r1, and the third is at r2.
+type Slot = Int where 0 <= it <= 2
+type Word = a | b | c | undo | restart | win
+type Step = send(Slot, Word, Word) | send_twice(Slot, Word) | discard(Slot) | crash
+type Steps = List<Step> where it.size <= 12
+
+data ModelAttempt { path: Text, revision: Text, script: Text = "" }
+
+fn script_of(words: [Word]) -> Text {
+  words.map(word => if word is :undo { "undo:b " } else { "{word.name} " }).join("")
+}
+
+// The fewest moves that win from `from`, by trying every recorded move in each round.
+fn fewest_moves(events: [Event], from: Str) -> Int? {
+  var reached: List<Text> = [from]
+  for moves in 0..4 {
+    if events.any(event => event is :win(win) and reached.has(win.state)) { return moves }
+    reached = events.filter_map(event => match event {
+      :move(move) if reached.has(move.before) => some(Text(move.after))
+      else => none
+    })
+  }
+
+  none
+}
+
+fn expect_reports_of(events: [Event], boss: TestClient, revision: Str) {
+  moves = boss.get("{revision}/moves")
+  var listed = 0
+  for i in 0..moves.int_at("items.size") {
+    (before, after) = (moves.text_at("items.{i}.before"), moves.text_at("items.{i}.after"))
+    times = events.count(event => event == :move(Move { before, after }))
+    expect times > 0 and moves.int_at("items.{i}.times") == times
+    listed += times
+  }
+
+  expect listed == events.count(event => event is :move(_))
+
+  for state in ["s", "a", "b", "c"] {
+    (solution, fewest) =
+      (boss.get("{revision}/solution?state={state}"), fewest_moves(events, state))
+    expect solution.json_at("distance") == json.encode(fewest)
+    expect solution.text_at("status") == if fewest is none { "unproven" } else { "solvable" }
+  }
+
+  fewest = fewest_moves(events, "s")
+  expect boss.get(revision).json_at("shortest_moves") == json.encode(fewest)
+  expect column(boss.get("{revision}/shortcuts"), "moves").first()?.to_int() == fewest
+}
+
+test "reports agree with a plain list of the accepted events" (steps: Steps) with scenarios {
+  set_time_limit(5m)
+  with_level(() => {
+    (boss, ann) = (log_in("boss"), new_member("ann", "tester"))
+    var slots =
+      ["r1", "r1", "r2"].map(revision => ModelAttempt { path: begin(ann, revision), revision })
+    for step in steps {
+      match step {
+        :send(slot, first, second) => send_more(ann, edit slots[slot], [first, second], 1)
+        :send_twice(slot, word) => send_more(ann, edit slots[slot], [word], 2)
+        :discard(slot) => {
+          expect boss.delete(slots[slot].path).status() == 204
+          revision = slots[slot].revision
+          slots[slot] = ModelAttempt { path: begin(ann, revision), revision }
+        }
+        :crash => {
+          kill()
+          start([])
+        }
+      }
+    }
+
+    expect_reports_of(events_of(slots[0].script) + events_of(slots[1].script), boss, r1)
+    expect_reports_of(events_of(slots[2].script), boss, r2)
+  })
+}
+
+fn send_more(player: TestClient, edit attempt: ModelAttempt, words: [Word], times: Int) {
+  script = attempt.script + script_of(words)
+  (events, offset) = (events_of(script), events_of(attempt.script).size)
+  is_good = not events[..events.size - 1].any(event => event is :win(_))
+  batch = json.object().put("offset", offset).put("events", copy events[offset..]).finish()
+  for _ in 0..times {
+    expect player.post("{attempt.path}/events", batch).status() == if is_good { 200 } else { 409 }
+  }
+
+  if is_good { attempt.script = script }
+}
+
+// Creates one tester. The tests below find each route by themselves. If one of them can't make
 // a request work, send that route one here.
 fn set_up_tester(name: Str) -> Customer {
   (tester, spare, boss) = (new_member(name, "tester"), log_in(name), log_in("boss"))
