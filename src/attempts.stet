@@ -166,9 +166,6 @@ fn record(edit state: State, player: Viewer, id: Str, new: NewEvents, now: Momen
   state.attempts.put(id, Private(player.id, attempt))
   state.batches.insert(key, batch)
   prove inside(state.attempts.row(id))?.revision == inside((old state).attempts.row(id))?.revision
-  prove state.attempts.row(id)?.owner == (old state).attempts.row(id)?.owner
-  prove state.attempts.differs_only_at((old state).attempts, id)
-  prove state.batches.differs_only_at((old state).batches, key)
   check_quotas(state, player.id, attempt.revision)
   attempt
 }

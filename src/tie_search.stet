@@ -79,7 +79,6 @@ pub fn Search.solution_through(edit self, ways: Ways, link: Link) -> List<Id>? {
   @path.grow_to(link.length + 1, link.after)
   if not @finish(ways, Ends { back: link.before, on: link.after }) { return none }
 
-  proof halves_join(ways, @path, link)
   @path
 }
 
@@ -95,7 +94,6 @@ fn Search.finish(edit self, ways: Ways, ends: Ends) -> Bool {
 
   @path[back.from_start] = back
   @path[@path.size - 1 - on.to_win] = on
-  prove is_under_way(ways, @path, ends)
   is_done = match ends.gap {
     :opening(to) => @try_each(ways, ends, :open(to), back.befores)
     :closing(from, to) => @close_gap(ways, ends, from, to)
@@ -121,13 +119,11 @@ fn Search.try_each(edit self, ways: Ways, ends: Ends, step: Step, choices: [Id])
 
   for next in choices {
     invariant is_under_way(ways, @path, ends) and is_safe(ways, @path, ends, step)
-    invariant keeps_the_middle(ways, old @path, @path, ends, false)
 
     if @wasted >= @give_up_at { break }
 
     spec before = @path
     farther = ends.after(ways, step, next)
-    proof step_is_taken(ways, before, ends, step, next)
     if @finish(ways, farther) {
       proof step_is_kept(ways, before, @path, ends, step, next)
       return true

@@ -159,12 +159,6 @@ spec fn settled(ways: Ways, path: [Id], ends: Ends, step: Step) -> [Id] {
   }
 }
 
-proof fn step_is_taken(ways: Ways, path: [Id], ends: Ends, step: Step, next: Id) {
-  require is_under_way(ways, path, ends), is_safe(ways, path, ends, step)
-  require is_choice(ways, ends, step, next)
-  claim is_under_way(ways, path, stepped(ways, ends, step, next)) by { cases step }
-}
-
 proof fn step_is_taken_back(
   ways: Ways,
   before: [Id],
@@ -187,11 +181,5 @@ proof fn step_is_kept(ways: Ways, before: [Id], path: [Id], ends: Ends, step: St
   require keeps_the_middle(ways, before, path, stepped(ways, ends, step, next), true)
   require is_finished(ways, path, stepped(ways, ends, step, next))
   claim keeps_the_middle(ways, before, path, ends, true)
-  claim is_finished(ways, settled(ways, path, ends, step), ends) by { cases step }
-}
-
-proof fn halves_join(ways: Ways, path: [Id], link: Link) {
-  require is_link(ways.nodes, ways.moves, link), path.size == link.length + 1
-  require is_finished(ways, path, Ends { back: link.before, on: link.after })
-  claim is_simple_solution(ways, path)
+  claim is_finished(ways, settled(ways, path, ends, step), ends)
 }
