@@ -25,11 +25,14 @@
    never called unproven.
 4. A state's distance is the shortest known: no recorded moves win from it sooner. So if my level can
    be won in fewer moves than I intended, I'm told.
-5. An outside tester sees only their own attempts, and nobody can add to someone else's.
+5. An outside tester sees only their own attempts, and nobody can add to someone else's. The first
+   open question has the one thing that they can learn of the others.
 6. Events that the service has accepted are never lost in a crash, or counted twice after a retry.
-7. Every shortcut is shorter than I intended, and visits no state twice.
+7. Every shortcut is shorter than I intended, and visits no state twice. Each is listed once,
+   and the shortest come first.
 8. Whether a move has a shortcut in the list doesn't depend on the order of the attempts.
 9. The first page of shortcuts on a full revision comes in a few seconds.
+10. A report draws on every event of every attempt at its revision, and on no others.
 
 ## Other rules
 - A revision has to be declared before it's played. Once it has attempts, its start can't change

@@ -138,8 +138,9 @@ fn sources_of(moves: Set<Move>) -> Map<StateId, List<StateId>> {
 // Returns none if no moves lead from `state` to a goal.
 pub fn Distances.get(self, state: StateId) -> Size? { @hops.get(state)?.distance }
 
-// Each state of `path` is one nearer to a goal than the one before, so none comes twice.
-pub spec fn counts_down(path: [StateId], distances: Distances, last: Int) -> Bool {
+// Each state of `path` is one nearer to a goal than the one before, so none comes twice. `last` is
+// the distance of the final one.
+spec fn counts_down(path: [StateId], distances: Distances, last: Int) -> Bool {
   every i, state in path {
     distances.get(state) is some(distance) and distance == last + path.size - 1 - i
   }

@@ -49,6 +49,7 @@ pub spec fn is_move(nodes: [Node], moves: Set<Move>, before: Id, after: Id) -> B
     and moves.has(Move { before: nodes[Int(before)].state, after: nodes[Int(after)].state })
 }
 
+// What's true of each of a node's `befores`, and then of each of its `afters`.
 pub spec fn leads_back(nodes: [Node], moves: Set<Move>, id: Id, before: Id) -> Bool {
   is_move(nodes, moves, before, id)
     and from_start(nodes, before) == from_start(nodes, id) - 1
@@ -87,6 +88,7 @@ pub fn Ways.new(map: StateMap, start: StateId, intended: Size) -> Ways {
     every j, other in result.nodes { i == j or one.state != other.state }
   }
 
+  // The links are in the order of their lengths, and all are short enough.
   claim every link in result.links {
     map.distance(start) is some(fewest) and fewest <= link.length < intended
   }
