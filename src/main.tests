@@ -295,6 +295,20 @@ test "give-ups count quits and silence, commonest first" with scenarios {
   })
 }
 
+test "a winner whose events there was no room for hasn't given up, even after a kill"
+    with scenarios {
+  with_level(() => {
+    (boss, ann) = (log_in("boss"), new_member("ann", "tester"))
+    play(ann, ["restart ".repeat(49_998) + "a win"])
+    expect send(ann, begin(ann), 0, "a win").text_at("error") == "player_full"
+
+    kill()
+    start([])
+    wait(30m)
+    expect boss.get("{r1}/give-ups").json_at("items") == "[]"
+  })
+}
+
 test "testers who play at the same time are all merged" with scenarios {
   with_level(() => {
     testers = [new_member("ann", "tester"), new_member("bo", "tester")]
