@@ -5,8 +5,8 @@ import server/access_test { Customer }
 import server/request_search
 import server/scenarios { Reply, TestClient, anonymous, as_user, kill, start, wait }
 import server/two_worlds
-import ./play { Event, Move }
-import ./scripts { events_of }
+import ./play { Event, Move, Outcome }
+import ./scripts { ending_of, events_of }
 
 const r1 = "/levels/twelve/revisions/r1"
 const r2 = "/levels/twelve/revisions/r2"
@@ -306,6 +306,54 @@ test "a winner whose events there was no room for hasn't given up, even after a 
     start([])
     wait(30m)
     expect boss.get("{r1}/give-ups").json_at("items") == "[]"
+  })
+}
+
+// One batch, which has some moves and may then end the attempt.
+type Few = Int where 0 <= it <= 4
+data Stretch { moves: Few, outcome: Outcome }
+type Stretches = List<Stretch> where it.size <= 4
+
+test "a player has given up only if their last batch was kept, and wasn't a win" (
+  room: Few,
+  stretches: Stretches,
+) with scenarios {
+  set_time_limit(5m)
+  with_level(() => {
+    (boss, ann) = (log_in("boss"), new_member("ann", "tester"))
+    play(ann, ["restart ".repeat(49_996 - room) + "a win"])
+    attempt = begin(ann)
+    expect send(ann, attempt, 0, "pit deep").status() == 200
+
+    var kept = 0, outcome = Outcome.gave_up
+    for stretch in stretches {
+      script = "deep ".repeat(stretch.moves) + ending_of(stretch.outcome)
+      size = script.words().count()
+      if size == 0 { continue }
+
+      reply = send(ann, attempt, 2 + kept, script, from: "deep")
+      if kept + size > room {
+        expect reply.text_at("error") == "player_full"
+        outcome = :playing
+        continue
+      }
+
+      expect reply.status() == 200
+      kept += size
+      outcome = if stretch.outcome is :won { :won } else { :gave_up }
+      if stretch.outcome is not :playing { break }
+    }
+
+    // A batch that doesn't follow on says nothing of where the player is.
+    expect send(ann, attempt, 0, "a b c d e").text_at("error") == "wrong_offset"
+
+    wait(30m)
+    gave_up = if outcome is :gave_up { 1 } else { 0 }
+    expect ann.get(attempt).text_at("outcome") == outcome.name
+    expect ann.get("{attempt}/events").int_at("events.size") == 2 + kept
+    expect boss.get(r1).int_at("gave_up") == gave_up
+    expect boss.get("{r1}/give-ups").int_at("items.size") == gave_up
+    expect boss.get("{r1}/traps").int_at("items.0.gave_up") == gave_up
   })
 }
 

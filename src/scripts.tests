@@ -53,12 +53,14 @@ pub fn generated_plays(attempts: [(List<Action>, Outcome)]) -> List<Play> {
       })
     }
 
-    script + match outcome {
-      :won => "win"
-      :gave_up => "quit"
-      :playing => ""
-    }
+    script + ending_of(outcome)
   }))
+}
+
+pub table ending_of(outcome: Outcome) -> Str {
+  :won     => "win"
+  :gave_up => "quit"
+  :playing => ""
 }
 
 // A level with a move from "u" to "v". The way to it and the way on from it both go down a road of
