@@ -9,7 +9,8 @@
 - **What is wandering?** The spec doesn't say. Here it's counted in actions and not in seconds, so
   a tea break or a late upload doesn't make a trap. README.md has the exact rule.
 - **When has someone given up?** A build can't always say so. Here it's a `quit` event, or 30
-  minutes without an event.
+  minutes without an event. An attempt that a quota has cut off counts as `playing` however long
+  it's silent. An outcome of its own would be clearer, but would change the replies' form.
 - **Is "any solution shorter than they intended" every such path?** There can be exponentially
   many, mostly mixes of one another. Here it's a shortest one through each recorded move.
 - **Should a designer be told when the search for shortcuts reaches its bound?** The reply's form
@@ -33,6 +34,7 @@
 8. Whether a move has a shortcut in the list doesn't depend on the order of the attempts.
 9. The first page of shortcuts on a full revision comes in a few seconds.
 10. A report draws on every event of every attempt at its revision, and on no others.
+11. I'm never told that someone gave up because there was no room for their events.
 
 ## Other rules
 - A revision has to be declared before it's played. Once it has attempts, its start can't change

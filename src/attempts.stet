@@ -140,7 +140,25 @@ fn add_events(caller: SignedIn<Text>, request: Request, id: Str, new: NewEvents)
   database.write(request, caller, (state, tx) => {
     attempt = record(edit state, access.writer_for(tx), id, new, tx.now)
     http.json_of(200, describe(id, tx.user_id, attempt, tx.now))
-  })
+  }) catch refusal {
+    // A write that's refused saves nothing, so this takes a change of its own.
+    if refusal.client_code() is "player_full" | "revision_full" {
+      database.change(caller, (state, tx) => {
+        cut_off(edit state, access.writer_for(tx), id, new.offset)
+      })
+    }
+
+    fail refusal
+  }
+}
+
+// Notes that there was no room for the events from `offset` on, unless some have been saved since.
+fn cut_off(edit state: State, player: Viewer, id: Str, offset: Size) {
+  claim if succeeds and (old state).is_well_filed() { state.is_well_filed() }
+
+  attempt = access.own_attempt(state, player, id)
+  if attempt.is_cut_off or attempt.progress.event_count != offset { return }
+  state.attempts.put(id, Private(player.id, Attempt { ..attempt, is_cut_off: true }))
 }
 
 // Saves a batch, unless it's a retry, and returns its attempt as it then stands.
@@ -163,6 +181,7 @@ fn record(edit state: State, player: Viewer, id: Str, new: NewEvents, now: Momen
   revision = state.revisions.get(attempt.revision) else panic("a played revision is kept")
   advance(edit attempt.progress, revision.start, new)
   attempt.last_heard_at = now
+  attempt.is_cut_off = false
   state.attempts.put(id, Private(player.id, attempt))
   state.batches.insert(key, batch)
   prove inside(state.attempts.row(id))?.revision == inside((old state).attempts.row(id))?.revision

@@ -63,3 +63,11 @@ test "other people's counts change an answer only where a good batch would overf
     expect answer_to_bo(script, offset, own, others) == alone
   }
 }
+
+test "a refusal cuts nobody off if a later batch has been saved since" {
+  var state = State {}
+  add_attempt(edit state, "bo", ("twelve", "r1"), 2)
+  (bo, offset) = (access.writer_for(saved_state.fake_tx("bo", Moment.epoch())), each<Size>(1, 2))
+  cut_off(edit state, bo, "0", offset)
+  expect access.own_attempt(state, bo, "0").is_cut_off == (offset == 2)
+}

@@ -309,6 +309,44 @@ test "a winner whose events there was no room for hasn't given up, even after a 
   })
 }
 
+test "a player whom a full revision cut off goes on once there's room" with scenarios {
+  set_time_limit(5m)
+  with_level(() => {
+    boss = log_in("boss")
+    for i in 0..10 {
+      play(new_member("tester{i}", "tester"), ["restart ".repeat(49_999) + "win"])
+    }
+
+    (last, attempt) = (boss.get("/attempts").text_at("items.0.id"), begin(boss))
+    retrier = boss.with_header("idempotency-key", "first-batch")
+    expect send(retrier, attempt, 0, "a").text_at("error") == "revision_full"
+    wait(30m)
+    expect boss.get(attempt).text_at("outcome") == "playing"
+
+    expect boss.delete("/attempts/{last}").status() == 204
+    expect send(retrier, attempt, 0, "a").status() == 200
+    wait(30m)
+    expect boss.get(attempt).text_at("outcome") == "gave_up"
+  })
+}
+
+test "a batch that fits leaves nobody cut off, though it races with one that doesn't"
+    with scenarios {
+  set_time_limit(5m)
+  with_level(() => {
+    boss = log_in("boss")
+    play(boss, ["restart ".repeat(49_999)])
+    attempt = begin(boss)
+    statuses = simulate(
+      only: [],
+      () => tasks.map_index(2, i => send(boss, attempt, 0, ["a b", "a"][i]).status()),
+    )
+    expect statuses == [409, 200]
+    wait(30m)
+    expect boss.get(attempt).text_at("outcome") == "gave_up"
+  })
+}
+
 // One batch, which has some moves and may then end the attempt.
 type Few = Int where 0 <= it <= 4
 data Stretch { moves: Few, outcome: Outcome }
@@ -353,7 +391,7 @@ test "a player has given up only if their last batch was kept, and wasn't a win"
     expect ann.get("{attempt}/events").int_at("events.size") == 2 + kept
     expect boss.get(r1).int_at("gave_up") == gave_up
     expect boss.get("{r1}/give-ups").int_at("items.size") == gave_up
-    expect boss.get("{r1}/traps").int_at("items.0.gave_up") == gave_up
+    expect boss.get("{r1}/wrong-turns").int_at("items.0.gave_up") == gave_up
   })
 }
 

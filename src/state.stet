@@ -33,9 +33,12 @@ pub data Attempt {
   progress: Progress,
   started_at: Moment,
   last_heard_at: Moment,
+  is_cut_off: Bool = false,  // There was no room for the events that came next.
 }
 
 pub fn Attempt.outcome(self, now: Moment) -> Outcome {
+  // A player who was cut off went on from their last known state, so they didn't give up there.
+  if @is_cut_off { return @progress.outcome }
   @progress.outcome_after(now - @last_heard_at)
 }
 
