@@ -65,6 +65,12 @@ test "past its budget the search still settles easy ties, and at twice that the 
   expect find(map, "s", 1_000, 0, 1_000, budget: 50) == whole.filter(path => not path.has("hall0"))
 }
 
+test "one long way round to the start doesn't hide a shortcut" {
+  stroll = List.filled_by(4_600, i => "stroll{i}").join(" ")
+  hall = List.filled_by(4_700, i => "hall{i}").join(" ")
+  expect shortcuts_in(["w win", "{stroll} s quit", "{hall} w win"], 5_000).size == 2
+}
+
 // Every solution that begins with `path` and repeats no state, straight from the events.
 fn all_solutions(plays: [Play], path: List<StateId>) -> List<List<StateId>> {
   here = path[path.size - 1]
