@@ -32,7 +32,8 @@
 7. Every shortcut is shorter than I intended, and visits no state twice. Each is listed once,
    and the shortest come first.
 8. Whether a move has a shortcut in the list doesn't depend on the order of the attempts.
-9. The first page of shortcuts on a full revision comes in a few seconds.
+9. The first page of shortcuts on a full revision comes in a few seconds, and an ordinary playtest
+   doesn't reach the bound on that search.
 10. A report draws on every event of every attempt at its revision, and on no others.
 11. I'm never told that someone gave up because there was no room for their events.
 

@@ -1,7 +1,7 @@
 // All the shortest ways from the start to each state, and from there to a win, with every tie kept.
 //
 // It has only the moves and states of solutions that are shorter than intended. They're ordered by
-// their names, so nothing that's worked out from it depends on who played first.
+// their distances and names, so nothing that's worked out from it depends on who played first.
 must only panic explicitly
 
 import ./distances { Distances }
@@ -100,7 +100,7 @@ pub fn Ways.new(map: StateMap, start: StateId, intended: Size) -> Ways {
   to_start = Distances(backward(map.moves), Set.of([start]))
   var ways = Ways { moves: proof_only(map.moves) }, ids = Map<Str, Id>()
   moves = short_moves(map, to_start, intended)
-  for done, (length, before, after) in moves {
+  for done, (length, _, before, after) in moves {
     invariant identical(ways.moves, map.moves)
     invariant are_measured(ways.nodes, map, to_start) and are_listed(ways.nodes, ids)
     invariant ways.links.size == done
@@ -146,9 +146,10 @@ fn backward(moves: Set<Move>) -> Set<Move> {
   turned
 }
 
-// The length and the two states of each move that has a short enough solution, in that order.
-fn short_moves(map: StateMap, to_start: Distances, intended: Size) -> List<(Size, Str, Str)> {
-  claim every (length, before, after) in result {
+// Each move that has a short enough solution, as that solution's length, the move's place in it and
+// its two states, and sorted by those.
+fn short_moves(map: StateMap, to_start: Distances, intended: Size) -> List<(Size, Size, Str, Str)> {
+  claim every (length, _, before, after) in result {
     1 <= before.size <= 128
       and 1 <= after.size <= 128
       and map.moves.has(Move { before, after })
@@ -162,12 +163,12 @@ fn short_moves(map: StateMap, to_start: Distances, intended: Size) -> List<(Size
     every i in 0..j { result[i].0 <= result[j].0 }
   }
 
-  var found = List<(Size, Str, Str)>()
+  var found = List<(Size, Size, Str, Str)>()
   for move in map.moves {
     moves_before = to_start.get(move.before) else continue
     moves_after = map.distance(move.after) else continue
     length = moves_before + 1 + moves_after
-    if length < intended { found.push((length, move.before, move.after)) }
+    if length < intended { found.push((length, moves_before, move.before, move.after)) }
   }
 
   found.sort()

@@ -74,12 +74,32 @@ pub fn Search.solution_through(edit self, ways: Ways, link: Link) -> List<Id>? {
     path[place] == link.before and path[place + 1] == link.after
   }
 
+  ends = Ends { back: link.before, on: link.after }
+  if @follows_a_dead_end(ways, link) {
+    @add_dead_end(ends)
+    return none
+  }
+
   @give_up_at = max(@budget, @wasted + allowance_past_budget)
   @path.truncate(link.length + 1)
   @path.grow_to(link.length + 1, link.after)
-  if not @finish(ways, Ends { back: link.before, on: link.after }) { return none }
+  if not @finish(ways, ends) { return none }
 
   @path
+}
+
+// Whether each shortest solution through `link` is also one through an earlier move that has no
+// shortcut. This keeps each move of a long way round from walking the rest of it again.
+fn Search.follows_a_dead_end(self, ways: Ways, link: Link) -> Bool {
+  proved require is_node(ways.nodes, link.before)
+
+  [previous] = link.before.befores else return false
+  link.length == link.before.length() and @dead_ends.has(Ends { back: previous, on: link.before })
+}
+
+fn Search.add_dead_end(edit self, ends: Ends) {
+  if @dead_ends.size == max_dead_ends { @dead_ends.clear() }
+  @dead_ends.add(ends)
 }
 
 // Fills in the rest of the path, and returns false if that can't be done.
@@ -103,11 +123,7 @@ fn Search.finish(edit self, ways: Ways, ends: Ends) -> Bool {
     :closed => back.from_start == 0 or @try_each(ways, ends, :back, back.befores)
   }
 
-  if not is_done {
-    if @dead_ends.size == max_dead_ends { @dead_ends.clear() }
-    @dead_ends.add(ends)
-  }
-
+  if not is_done { @add_dead_end(ends) }
   is_done
 }
 
