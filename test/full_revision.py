@@ -1,7 +1,8 @@
 #!/usr/bin/env python3
 """Fills one revision of the built server with the longest state IDs, kills the server, and then
 asks for every report. Then fills another with more ties than the search for shortcuts may settle.
-Each report has to come within MAX_SECONDS."""
+A third has more long shortcuts than one request has memory for. Each report has to come within
+MAX_SECONDS."""
 import http.client
 import json
 import os
@@ -12,6 +13,7 @@ TESTERS = 10
 EVENTS_EACH = 50_000
 BATCH = 3_000
 ROOM = 335
+EXITS = 1_000
 MAX_SECONDS = 8  # NOTES.md's "a few seconds", with room for a slower machine
 TRIES = 3
 REVISIONS = "/levels/twelve/revisions"
@@ -110,6 +112,15 @@ def tangle(testers):
     return shortcuts
 
 
+def fan_out(tester):
+    """Gives r3 a long hall with many ways out, each of which is a shortcut, and returns those."""
+    hall = ["s"] + [state(f"hall-{i}") for i in range(9_997)]
+    exits = [f"exit-{number}" for number in range(EXITS)]
+    path = hall + [place for way in exits for place in [way, "goal", hall[-1]]][:-1]
+    send(tester, moves(path) + [{"type": "win", "state": "goal"}], "r3")
+    return exits
+
+
 def refusal(token):
     batch = {"offset": 0, "events": [{"type": "restart"}]}
     return call(token, "POST", f"{begin(token)}/events", batch, 409)["error"]
@@ -131,7 +142,7 @@ def report(boss, path, revision="r1"):
 server = start()
 try:
     boss = log_in("boss")
-    for revision in ["r1", "r2"]:
+    for revision in ["r1", "r2", "r3"]:
         call(boss, "PUT", f"{REVISIONS}/{revision}", {"start": "s", "intended_moves": 10_000}, 201)
     testers = [new_tester(boss, f"tester{number}") for number in range(TESTERS)]
     for number, tester in enumerate(testers):
@@ -159,6 +170,13 @@ try:
     listed = [item["path"] for item in report(boss, "/shortcuts", "r2")["items"]]
     assert sorted(listed) == sorted(expected)
     assert [len(path) for path in listed] == sorted(len(path) for path in expected)
+
+    expected, listed, cursor = fan_out(tester), [], "0"
+    while cursor is not None:
+        page = report(boss, f"/shortcuts?limit=10000&from={cursor}", "r3")
+        listed += [item["path"][-2] for item in page["items"]]
+        cursor = page["next"]
+    assert sorted(listed) == sorted(expected)
 
     server.terminate()
     assert server.wait(30) == 0, "the server didn't stop cleanly"
