@@ -22,6 +22,9 @@ spec fn is_in_order(paths: [List<StateId>]) -> Bool {
   }
 }
 
+// Each shortcut has its whole path, so a page of them can be far larger than the map.
+pub const max_states_on_page = 1_000_000
+
 // Returns up to `count` shortcuts, shortest first, after leaving out the first `skip`.
 pub fn find(
   map: StateMap,
@@ -31,6 +34,10 @@ pub fn find(
   count: Size,
   budget: Size = tie_search.usual_budget,
 ) -> List<List<StateId>> {
+  // Nobody asks for more than a page can hold, and one to tell whether there's another page.
+  proved require (count - 1) * intended <= max_states_on_page
+  claim result.size <= count
+
   claim every path in result {
     is_solution(path, start, map.plays) and path.size - 1 < intended and has_no_repeat(path)
   }
