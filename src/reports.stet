@@ -218,9 +218,11 @@ fn list_shortcuts(
   request: Request,
   level: Name,
   revision: Name,
-  window: Window,
+  wanted: Window,
 ) -> Page<ShortcutReply> {
   read_map(caller, request, (level, revision), (design, map) => {
+    room = shortcuts.max_states_on_page / design.intended_moves
+    window = Window { ..wanted, limit: min(wanted.limit, room) }
     paths = shortcuts.find(map, design.start, design.intended_moves, window.from, window.limit + 1)
     window.page_of_rest(paths, path => {
       moves = path.size - 1
