@@ -17,6 +17,11 @@
   has to stay, so here they aren't. README.md gives the bound.
 - **Who may be a tester?** Here a server belongs to one studio, which makes every account, so that
   strangers can't spoil its maps.
+- **Should a designer know a tester's password?** Here they choose the first one. Until the tester
+  changes it, the designer can sign in and play as them, even after being removed. Invitations that
+  let testers choose their own would narrow that.
+- **Should a revision have a limit on attempts?** Here only its events have one. An attempt without
+  any counts as a give-up at the start, and 200,000 of those slow each report by about 0.3 s.
 
 ## Rules that must always hold
 1. Every solution that I'm shown uses only moves that were recorded on that revision of the level,
