@@ -444,6 +444,39 @@ test "a shortcut that ties with a detour has its place in the pages" with scenar
   })
 }
 
+// Has r1 won in 1 move and in 900, where 1,000 are intended. Three testers also make every move in
+// a square dead-end room.
+fn play_beside_a_room(boss: TestClient, side: Size) {
+  expect boss.put(r1, `{"start":"s","intended_moves":1000}`).status() == 200
+  long_way = List.filled_by(899, i => "p{i + 1}").join(" ")
+  play(boss, ["w win", "{long_way} w win", "0.0 s"])
+
+  testers = ["ann", "bo", "cy"].map(name => new_member(name, "tester"))
+  for line in 0..side {
+    across = List.filled_by(side, i => "{line}.{i}")
+    down = List.filled_by(side, i => "{i}.{line}")
+    play(testers[line % 3], ["{there_and_back(across)} {there_and_back(down)}"])
+  }
+}
+
+// An undo gets the player to the first state without recording another way in.
+fn there_and_back(states: [Text]) -> Text {
+  "undo:{states.join(" ")} {states.reversed()[1..].join(" ")}"
+}
+
+test "a list of shortcuts that a huge room cut short says so, even past its end" with scenarios {
+  set_time_limit(5m)
+  with_level(() => {
+    boss = log_in("boss")
+    play_beside_a_room(boss, 160)
+    expect boss.get("{r1}/shortcuts").body
+      == `{"items":[{"moves":1,"moves_saved":999,"path":["s","w"]}],`
+        + `"next":null,"may_be_incomplete":true}`
+    expect boss.get("{r1}/shortcuts?from=5").body
+      == `{"items":[],"next":null,"may_be_incomplete":true}`
+  })
+}
+
 test "a discarded attempt leaves the map, and a removed tester's attempts stay" with scenarios {
   with_level(() => {
     (boss, ann) = (log_in("boss"), new_member("ann", "tester"))
