@@ -223,8 +223,8 @@ fn list_shortcuts(
   read_map(caller, request, (level, revision), (design, map) => {
     room = shortcuts.max_states_on_page / design.intended_moves
     window = Window { ..wanted, limit: min(wanted.limit, room) }
-    paths = shortcuts.find(map, design.start, design.intended_moves, window.from, window.limit + 1)
-    window.page_of_rest(paths, path => {
+    found = shortcuts.find(map, design.start, design.intended_moves, window.from, window.limit + 1)
+    window.page_of_rest(found.paths, path => {
       moves = path.size - 1
       ShortcutReply { moves, moves_saved: design.intended_moves - moves, path }
     })

@@ -25,6 +25,9 @@ spec fn is_in_order(paths: [List<StateId>]) -> Bool {
 // Each shortcut has its whole path, so a page of them can be far larger than the map.
 pub const max_states_on_page = 1_000_000
 
+// Unless `may_be_incomplete`, no shortcut is missing from `paths` or from those that were skipped.
+pub data Listing { paths: List<List<StateId>> = [], may_be_incomplete: Bool = false }
+
 // Returns up to `count` shortcuts, shortest first, after leaving out the first `skip`.
 pub fn find(
   map: StateMap,
@@ -33,24 +36,24 @@ pub fn find(
   skip: Size,
   count: Size,
   budget: Size = tie_search.usual_budget,
-) -> List<List<StateId>> {
+) -> Listing {
   // Nobody asks for more than a page can hold, and one to tell whether there's another page.
   proved require (count - 1) * intended <= max_states_on_page
-  claim result.size <= count
+  claim result.paths.size <= count
 
-  claim every path in result {
+  claim every path in result.paths {
     is_solution(path, start, map.plays) and path.size - 1 < intended and has_no_repeat(path)
   }
 
-  claim is_in_order(result)
+  claim is_in_order(result.paths)
 
   // If the level can be won too soon, the designer is shown the quickest way.
   claim if skip == 0 and count > 0 and map.distance(start) is some(best) and best < intended {
-    result.size > 0 and result[0].size == best + 1
+    result.paths.size > 0 and result.paths[0].size == best + 1
   }
 
-  shortest = map.solution(start) else return []
-  if shortest.size - 1 >= intended or count == 0 { return [] }
+  shortest = map.solution(start) else return Listing {}
+  if shortest.size - 1 >= intended or count == 0 { return Listing {} }
 
   var found = List<List<StateId>>(), passed = 1
   if skip == 0 { found.push(shortest) }
@@ -75,7 +78,7 @@ pub fn find(
     passed += 1
   }
 
-  found
+  Listing { paths: found }
 }
 
 // Whether `shown` has each of the path's moves.

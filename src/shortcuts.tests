@@ -3,7 +3,7 @@ import ./play { Outcome, Play, Win }
 import ./scripts { Action, generated_plays, plays_of, road_scripts }
 
 fn shortcuts_in(scripts: [Text], intended: Int, skip: Size = 0, count: Size = 100) -> List<Text> {
-  find(StateMap(plays_of(scripts)), "s", intended, skip, count).map(path => path.join(" "))
+  find(StateMap(plays_of(scripts)), "s", intended, skip, count).paths.map(path => path.join(" "))
 }
 
 test "a shortcut has fewer moves than intended, whatever was undone on the way" {
@@ -59,10 +59,11 @@ test "past its budget the search still settles easy ties, and at twice that the 
   hall = List.filled_by(200, i => "hall{i}").join(" ")
   easy: List<Text> = ["{hall} b a end win", "{hall} a b c end win"]
   map = StateMap(plays_of(road_scripts(60, ["door"]) + easy))
-  whole = find(map, "s", 1_000, 0, 1_000)
+  whole = find(map, "s", 1_000, 0, 1_000).paths
   expect whole[whole.size - 1].join(" ") == "s {hall} a b c end"
-  expect find(map, "s", 1_000, 0, 1_000, budget: 300) == whole
-  expect find(map, "s", 1_000, 0, 1_000, budget: 50) == whole.filter(path => not path.has("hall0"))
+  expect find(map, "s", 1_000, 0, 1_000, budget: 300).paths == whole
+  expect find(map, "s", 1_000, 0, 1_000, budget: 50).paths
+    == whole.filter(path => not path.has("hall0"))
 }
 
 test "one long way round to the start doesn't hide a shortcut" {
@@ -132,7 +133,8 @@ fn expect_the_defined_shortcuts(plays: List<Play>, longest: Int) {
 
   for intended in 1..=longest {
     short = solutions.filter(path => path.size - 1 < intended)
-    found = find(map, "s", intended, 0, 1_000)
+    Listing { paths: found, may_be_incomplete } = find(map, "s", intended, 0, 1_000)
+    expect not may_be_incomplete
     expect found.all(path => short.has(path)) and Set.of(found).size == found.size
     expect found.map(path => path.size).is_sorted()
     expect found.first()?.size == short.map(path => path.size).min()
@@ -144,7 +146,7 @@ fn expect_the_defined_shortcuts(plays: List<Play>, longest: Int) {
 
     // Nothing else is listed, but for a win that takes no moves.
     expect found.all(path => path.size == 1 or choices.any((_, tied) => tied.has(path)))
-    expect find(map, "s", intended, 0, 3) + find(map, "s", intended, 3, 1_000) == found
+    expect find(map, "s", intended, 0, 3).paths + find(map, "s", intended, 3, 1_000).paths == found
   }
 }
 
@@ -184,5 +186,39 @@ test "which moves are shown doesn't depend on the order of the attempts" (seed: 
 }
 
 fn moves_shown(scripts: [Text]) -> Set<Move> {
-  Set.of(find(StateMap(plays_of(scripts)), "s", 100, 0, 1_000).flat_map(path => moves_along(path)))
+  found = find(StateMap(plays_of(scripts)), "s", 100, 0, 1_000)
+  Set.of(found.paths.flat_map(path => moves_along(path)))
+}
+
+// Compares each page under a small budget with the list that a search without a bound makes.
+fn expect_no_silent_loss(scripts: [Text], count: Size, budget: Size) {
+  map = StateMap(plays_of(scripts))
+  whole = find(map, "s", 1_000, 0, 1_000, budget: 1 << 50).paths
+  var has_warned = false
+  for skip in 0..whole.size + 2 {
+    page = find(map, "s", 1_000, skip, count, budget)
+    if page.may_be_incomplete {
+      has_warned = true
+    } else {
+      expect not has_warned
+      expect page.paths == whole[min(skip, whole.size)..].first_items(count)
+    }
+  }
+}
+
+test "wherever the search stops, a page that gives no warning has lost nothing" (seed: u64) {
+  var rng = random.new(seed)
+  expect_no_silent_loss(tangled_scripts(edit rng), 1 + rng.below(5), rng.below(6))
+}
+
+// The road with one door, and a bypass that's just as long. The move from "u" to "v" has a shortcut
+// only by the bypass, which the search tries last.
+fn bypass_scripts(rows: Size) -> List<Text> {
+  bypass = List.filled_by(rows + 1, i => "z{i}").join(" ")
+  road_scripts(rows, ["door"]) + ["undo:v {bypass} q"]
+}
+
+test "nor has one where the search may give up on a move and go on" (seed: u64) {
+  var rng = random.new(seed)
+  expect_no_silent_loss(bypass_scripts(8 + rng.below(8)), 1 + rng.below(50), rng.below(300))
 }
