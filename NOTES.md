@@ -13,8 +13,6 @@
   it's silent. An outcome of its own would be clearer, but would change the replies' form.
 - **Is "any solution shorter than they intended" every such path?** There can be exponentially
   many, mostly mixes of one another. Here it's a shortest one through each recorded move.
-- **Should a designer be told when the search for shortcuts reaches its bound?** The reply's form
-  has to stay, so here they aren't. README.md gives the bound.
 - **Who may be a tester?** Here a server belongs to one studio, which makes every account, so that
   strangers can't spoil its maps.
 - **Should a designer know a tester's password?** Here they choose the first one. Until the tester
@@ -41,6 +39,8 @@
    doesn't reach the bound on that search.
 10. A report draws on every event of every attempt at its revision, and on no others.
 11. I'm never told that someone gave up because there was no room for their events.
+12. If the last page of shortcuts says that `may_be_incomplete` is false, no move's shortcut was left
+    out.
 
 ## Other rules
 - A revision has to be declared before it's played. Once it has attempts, its start can't change

@@ -418,13 +418,15 @@ test "a designer sees a shortcut that no one tester played" with scenarios {
   with_level(() => {
     boss = log_in("boss")
     play(new_member("ann", "tester"), ["a b c d win"])
-    expect boss.get("{r1}/shortcuts").body == `{"items":[],"next":null}`
+    expect boss.get("{r1}/shortcuts").body == `{"items":[],"next":null,"may_be_incomplete":false}`
 
     play(new_member("bo", "tester"), ["x c quit", "c quit"])
     expect boss.get("{r1}/shortcuts?limit=1").body
-      == `{"items":[{"moves":2,"moves_saved":2,"path":["s","c","d"]}],"next":"1"}`
+      == `{"items":[{"moves":2,"moves_saved":2,"path":["s","c","d"]}],`
+        + `"next":"1","may_be_incomplete":false}`
     expect boss.get("{r1}/shortcuts?from=1").body
-      == `{"items":[{"moves":3,"moves_saved":1,"path":["s","x","c","d"]}],"next":null}`
+      == `{"items":[{"moves":3,"moves_saved":1,"path":["s","x","c","d"]}],`
+        + `"next":null,"may_be_incomplete":false}`
 
     expect boss.put(r1, `{"start":"s","intended_moves":2}`).status() == 200
     expect boss.get("{r1}/shortcuts").int_at("items.size") == 0
@@ -440,7 +442,8 @@ test "a shortcut that ties with a detour has its place in the pages" with scenar
     first = boss.get("{r1}/shortcuts?limit=3")
     expect column(first, "moves") == ["2", "3", "3"] and first.json_at("next") == `"3"`
     expect boss.get("{r1}/shortcuts?limit=3&from=3").body
-      == `{"items":[{"moves":4,"moves_saved":1,"path":["s","a","b","c","w"]}],"next":null}`
+      == `{"items":[{"moves":4,"moves_saved":1,"path":["s","a","b","c","w"]}],`
+        + `"next":null,"may_be_incomplete":false}`
   })
 }
 
@@ -474,6 +477,21 @@ test "a list of shortcuts that a huge room cut short says so, even past its end"
         + `"next":null,"may_be_incomplete":true}`
     expect boss.get("{r1}/shortcuts?from=5").body
       == `{"items":[],"next":null,"may_be_incomplete":true}`
+  })
+}
+
+test "a small room cuts nothing short, and a page that's merely full gives no warning"
+    with scenarios {
+  with_level(() => {
+    boss = log_in("boss")
+    expect boss.get("{r1}/shortcuts").body == `{"items":[],"next":null,"may_be_incomplete":false}`
+    expect boss.get("{r1}/traps").body == `{"items":[],"next":null}`
+
+    play_beside_a_room(boss, 3)
+    pages = ["", "?limit=1", "?from=5"].map(query => boss.get("{r1}/shortcuts{query}"))
+    expect pages.map(page => column(page, "moves").join(" ")) == ["1 900", "1", ""]
+    expect pages.map(page => page.json_at("next")) == ["null", `"1"`, "null"]
+    expect pages.all(page => page.json_at("may_be_incomplete") == "false")
   })
 }
 

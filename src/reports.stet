@@ -212,6 +212,8 @@ fn list_traps(
 }
 
 data ShortcutReply is Json { moves: Int, moves_saved: Int, path: List<StateId> }
+data ShortcutsPage { items: List<ShortcutReply>, next: Text?, may_be_incomplete: Bool }
+ShortcutsPage is Json { writes_null = true }
 
 fn list_shortcuts(
   caller: Staff<Text>,
@@ -219,14 +221,16 @@ fn list_shortcuts(
   level: Name,
   revision: Name,
   wanted: Window,
-) -> Page<ShortcutReply> {
+) -> ShortcutsPage {
   read_map(caller, request, (level, revision), (design, map) => {
     room = shortcuts.max_states_on_page / design.intended_moves
     window = Window { ..wanted, limit: min(wanted.limit, room) }
     found = shortcuts.find(map, design.start, design.intended_moves, window.from, window.limit + 1)
-    window.page_of_rest(found.paths, path => {
+    Page { items, next } = window.page_of_rest(found.paths, path => {
       moves = path.size - 1
       ShortcutReply { moves, moves_saved: design.intended_moves - moves, path }
     })
+
+    ShortcutsPage { items, next, may_be_incomplete: found.may_be_incomplete }
   })
 }

@@ -67,10 +67,11 @@ pub fn find(
       every later in ways.links[done..] { path.size <= later.length + 1 }
     }
 
-    if found.size == count or search.is_spent() { break }
+    if found.size == count { break }
 
     // Shortcuts come shortest first, so an earlier one with this move is a shortest through it.
     if shown.has((link.before, link.after)) or is_on(shortest, ways, link) { continue }
+    if search.is_spent() { return Listing { paths: found, may_be_incomplete: true } }
 
     ids = search.solution_through(ways, link) else continue
     show(edit shown, ids)
@@ -78,7 +79,7 @@ pub fn find(
     passed += 1
   }
 
-  Listing { paths: found }
+  Listing { paths: found, may_be_incomplete: search.has_given_up }
 }
 
 // Whether `shown` has each of the path's moves.

@@ -66,6 +66,20 @@ test "past its budget the search still settles easy ties, and at twice that the 
     == whole.filter(path => not path.has("hall0"))
 }
 
+test "a page gives no warning if it's full before the search reaches its bound" {
+  map = StateMap(plays_of(road_scripts(60, ["door"])))
+  cut_short = find(map, "s", 1_000, 0, 1_000, budget: 300)
+  expect cut_short.may_be_incomplete
+  expect find(map, "s", 1_000, 0, cut_short.paths.size, budget: 300)
+    == Listing { paths: cut_short.paths, may_be_incomplete: false }
+}
+
+test "a spent budget gives no warning if no move is left to try" {
+  map = StateMap(plays_of(["a w win", "b c w win"]))
+  expect not find(map, "s", 3, 0, 100, budget: 0).may_be_incomplete
+  expect find(map, "s", 4, 0, 100, budget: 0).may_be_incomplete
+}
+
 test "one long way round to the start doesn't hide a shortcut" {
   stroll = List.filled_by(4_600, i => "stroll{i}").join(" ")
   hall = List.filled_by(4_700, i => "hall{i}").join(" ")

@@ -41,7 +41,8 @@ const max_dead_ends = 1_000_000
 pub type Search {
   budget: Size,
   wasted: Size = 0,
-  give_up_at: Int = 0,  // what `wasted` may reach during this move
+  give_up_at: Int = 0,                      // what `wasted` may reach during this move
+  pub readonly has_given_up: Bool = false,  // on any move so far
   dead_ends: Set<Ends> = Set(),
   path: List<Id> = [],  // Each state has a fixed place in it, so one try overwrites another.
 }
@@ -136,7 +137,10 @@ fn Search.try_each(edit self, ways: Ways, ends: Ends, step: Step, choices: [Id])
   for next in choices {
     invariant is_under_way(ways, @path, ends) and is_safe(ways, @path, ends, step)
 
-    if @wasted >= @give_up_at { break }
+    if @wasted >= @give_up_at {
+      @has_given_up = true
+      break
+    }
 
     spec before = @path
     farther = ends.after(ways, step, next)

@@ -167,7 +167,9 @@ try:
     call(boss, "DELETE", long_attempt, status=204)
 
     expected = tangle(testers)
-    listed = [item["path"] for item in report(boss, "/shortcuts", "r2")["items"]]
+    page = report(boss, "/shortcuts", "r2")
+    assert page["may_be_incomplete"] is True
+    listed = [item["path"] for item in page["items"]]
     assert sorted(listed) == sorted(expected)
     assert [len(path) for path in listed] == sorted(len(path) for path in expected)
 
@@ -175,6 +177,7 @@ try:
     while cursor is not None:
         page = report(boss, f"/shortcuts?limit=10000&from={cursor}", "r3")
         listed += [item["path"][-2] for item in page["items"]]
+        assert page["may_be_incomplete"] is False
         cursor = page["next"]
     assert sorted(listed) == sorted(expected)
 
