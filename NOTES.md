@@ -1,25 +1,7 @@
 # Notes
 
 ## Open questions
-- **May a tester learn that a revision is full?** `revision_full` depends on everyone's events, so
-  once the others have over 450,000 on a revision, a tester can work out their total by trying
-  batches of different sizes. Hiding that means dropping accepted events (rule 6), having no shared
-  limit (rule 9), or giving each tester a fixed share. Here the limit stays, and that total is the
-  only thing that it gives away.
-- **What is wandering?** The spec doesn't say. Here it's counted in actions and not in seconds, so
-  a tea break or a late upload doesn't make a trap. README.md has the exact rule.
-- **When has someone given up?** A build can't always say so. Here it's a `quit` event, or 30
-  minutes without an event. An attempt that a quota has cut off counts as `playing` however long
-  it's silent. An outcome of its own would be clearer, but would change the replies' form.
-- **Is "any solution shorter than they intended" every such path?** There can be exponentially
-  many, mostly mixes of one another. Here it's a shortest one through each recorded move.
-- **Who may be a tester?** Here a server belongs to one studio, which makes every account, so that
-  strangers can't spoil its maps.
-- **Should a designer know a tester's password?** Here they choose the first one. Until the tester
-  changes it, the designer can sign in and play as them, even after being removed. Invitations that
-  let testers choose their own would narrow that.
-- **Should a revision have a limit on attempts?** Here only its events have one. An attempt without
-  any counts as a give-up at the start, and 200,000 of those slow each report by about 0.3 s.
+None.
 
 ## Rules that must always hold
 1. Every solution that I'm shown uses only moves that were recorded on that revision of the level,
@@ -29,8 +11,9 @@
    never called unproven.
 4. A state's distance is the shortest known: no recorded moves win from it sooner. So if my level can
    be won in fewer moves than I intended, I'm told.
-5. An outside tester sees only their own attempts, and nobody can add to someone else's. The first
-   open question has the one thing that they can learn of the others.
+5. An outside tester sees only their own attempts, and nobody can add to someone else's.
+   `revision_full` may give away the others' total of events on a revision once it's over 450,000,
+   and nothing else.
 6. Events that the service has accepted are never lost in a crash, or counted twice after a retry.
 7. Every shortcut is shorter than I intended, and visits no state twice. Each is listed once,
    and the shortest come first.
@@ -38,11 +21,24 @@
 9. The first page of shortcuts on a full revision comes in a few seconds, and an ordinary playtest
    doesn't reach the bound on that search.
 10. A report draws on every event of every attempt at its revision, and on no others.
-11. I'm never told that someone gave up because there was no room for their events.
+11. I'm never told that someone gave up because there was no room for their events. From the moment
+    that a quota refuses a batch, its attempt is `cut_off`, until new events of it are accepted.
 12. If the last page of shortcuts says that `may_be_incomplete` is false, no move's shortcut was left
     out.
+13. Every attempt is counted in exactly one of `won`, `gave_up`, `playing` and `cut_off`, and it's the
+    outcome that the attempt itself shows.
 
 ## Other rules
+- Wandering is counted in actions and not in seconds, so a tea break or a late upload doesn't make a
+  trap.
+- Someone has given up after a `quit`, or after 30 minutes without an event unless they're cut off.
+- The list of shortcuts has a shortest solution through each recorded move. It doesn't have every path
+  that's shorter than intended, since there can be exponentially many.
+- A server belongs to one studio, which makes every account, so that strangers can't spoil its maps.
+- A designer chooses a tester's first password.
+- A revision's limit on events is shared by its players. It has no limit on its attempts.
+- Very late pages of very long shortcuts may be slow, and simultaneous reports may run out of memory.
+  Both are accepted limits, which README.md gives.
 - A revision has to be declared before it's played. Once it has attempts, its start can't change
   (409), though its intended length can.
 - A level's or a revision's name is 1 to 64 letters, digits, `-`, `_` or `.`, and doesn't begin with
