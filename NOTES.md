@@ -49,6 +49,8 @@ None.
 - A restart goes on with the same attempt. Someone who restarts and then quits gave up at the start,
   as did someone who never moved.
 - An attempt that was given up by silence may go on, and is then no longer counted as given up.
+- A batch that's sent again under the same `Idempotency-Key` gets its first reply, with the outcome
+  of that time, even if the attempt has been cut off since.
 - Designers' own attempts count in the reports like anyone's.
 - A move that changes nothing, or reaches a state where someone won, is never a wrong turn.
 - A wrong turn that's made while wandering has a wander of its own, so one action may count for

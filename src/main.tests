@@ -254,8 +254,8 @@ test "a solution merges testers' moves, but never another revision's or level's"
       == `{"state":"pit","status":"unproven","distance":null,"path":null}`
     expect boss.get(r1).body
       == `{"start":"s","intended_moves":4,"status":"solvable","shortest_moves":2,`
-        + `"attempts":3,"won":1,"gave_up":1,"playing":1}`
-    expect boss.get(r2).text_at("status") == "unproven"
+        + `"attempts":3,"won":1,"gave_up":1,"playing":1,"cut_off":0}`
+    expect boss.get(r2).text_at("status") == "unproven" and boss.get(r2).int_at("cut_off") == 0
     expect boss.get("/levels/twelve/revisions/r3").status() == 404
     expect ann.get(r1).status() == 403 and ann.get("{r1}/solution").status() == 403
   })
@@ -309,6 +309,52 @@ test "a winner whose events there was no room for hasn't given up, even after a 
   })
 }
 
+// Checks each place that shows or counts the outcomes of r1's attempts, which are all `player`'s.
+// `outcomes` has the newest first.
+fn expect_outcomes(player: TestClient, boss: TestClient, outcomes: [Outcome]) {
+  names = outcomes.map(outcome => Text(outcome.name))
+  for viewer in [player, boss] {
+    listed = viewer.get("/attempts")
+    expect column(listed, "outcome") == names
+    expect column(listed, "id").map(id => viewer.get("/attempts/{id}").text_at("outcome")) == names
+  }
+
+  summary = boss.get(r1)
+  expect summary.int_at("attempts") == outcomes.size
+  for counted in Outcome.all {
+    expect summary.int_at(counted.name) == outcomes.count(outcome => outcome == counted)
+  }
+}
+
+test "an attempt is cut off from a quota's refusal until new events are accepted" with scenarios {
+  with_level(() => {
+    (boss, ann) = (log_in("boss"), new_member("ann", "tester"))
+    play(ann, ["restart ".repeat(49_997) + "quit"])
+    attempt = begin(ann)
+    expect send(ann, attempt, 0, "a w win").text_at("error") == "player_full"
+    expect_outcomes(ann, boss, [:cut_off, :gave_up])
+    wait(31m)
+    expect_outcomes(ann, boss, [:cut_off, :gave_up])
+    kill()
+    start([])
+    expect_outcomes(ann, boss, [:cut_off, :gave_up])
+
+    expect send(ann, attempt, 0, "a").text_at("outcome") == "playing"
+    expect send(ann, attempt, 1, "w win", from: "a").text_at("error") == "player_full"
+    expect send(ann, attempt, 0, "a").text_at("outcome") == "cut_off"
+    expect send(ann, attempt, 1, "y", from: "x").text_at("error") == "wrong_state"
+    expect_outcomes(ann, boss, [:cut_off, :gave_up])
+    expect boss.get("{r1}/moves").json_at("items")
+      == `[{"before":"s","after":"a","attempts":1,"times":1}]`
+    give_ups = boss.get("{r1}/give-ups")
+    expect column(give_ups, "state") == ["s"] and column(give_ups, "gave_up") == ["1"]
+
+    expect send(ann, attempt, 1, "quit").text_at("outcome") == "gave_up"
+    expect send(ann, attempt, 2, "quit").text_at("error") == "already_over"
+    expect_outcomes(ann, boss, [:gave_up, :gave_up])
+  })
+}
+
 test "a player whom a full revision cut off goes on once there's room" with scenarios {
   set_time_limit(5m)
   with_level(() => {
@@ -321,7 +367,7 @@ test "a player whom a full revision cut off goes on once there's room" with scen
     retrier = boss.with_header("idempotency-key", "first-batch")
     expect send(retrier, attempt, 0, "a").text_at("error") == "revision_full"
     wait(30m)
-    expect boss.get(attempt).text_at("outcome") == "playing"
+    expect boss.get(attempt).text_at("outcome") == "cut_off"
 
     expect boss.delete("/attempts/{last}").status() == 204
     expect send(retrier, attempt, 0, "a").status() == 200
@@ -372,24 +418,26 @@ test "a player has given up only if their last batch was kept, and wasn't a win"
       reply = send(ann, attempt, 2 + kept, script, from: "deep")
       if kept + size > room {
         expect reply.text_at("error") == "player_full"
-        outcome = :playing
+        expect_outcomes(ann, boss, [:cut_off, :won])
+        outcome = :cut_off
         continue
       }
 
       expect reply.status() == 200
       kept += size
       outcome = if stretch.outcome is :won { :won } else { :gave_up }
-      if stretch.outcome is not :playing { break }
+      if stretch.outcome is :won | :gave_up { break }
+      expect_outcomes(ann, boss, [:playing, :won])
     }
 
-    // A batch that doesn't follow on says nothing of where the player is.
+    // Neither a retry nor a batch that doesn't follow on says anything of where the player is.
+    expect send(ann, attempt, 0, "pit deep").status() == 200
     expect send(ann, attempt, 0, "a b c d e").text_at("error") == "wrong_offset"
 
     wait(30m)
     gave_up = if outcome is :gave_up { 1 } else { 0 }
-    expect ann.get(attempt).text_at("outcome") == outcome.name
+    expect_outcomes(ann, boss, [outcome, :won])
     expect ann.get("{attempt}/events").int_at("events.size") == 2 + kept
-    expect boss.get(r1).int_at("gave_up") == gave_up
     expect boss.get("{r1}/give-ups").int_at("items.size") == gave_up
     expect boss.get("{r1}/wrong-turns").int_at("items.0.gave_up") == gave_up
   })

@@ -12,13 +12,13 @@ pub data Win { state: StateId }
 pub type Event = move(Move) | undo(Move) | restart | win(Win) | quit
 pub Event is Json { tag = :member("type") }
 
-pub type Outcome = playing | won | gave_up
+pub type Outcome = playing | won | gave_up | cut_off
 pub Outcome is Json
 
 // An attempt as the reports see it.
 pub data Play { events: List<Event>, outcome: Outcome }
 
-// Where an attempt's events have left it.
+// Where an attempt's events have left it. No event cuts it off, so `Attempt.outcome` adds that.
 pub data Progress { state: StateId, outcome: Outcome = :playing, event_count: Size = 0 }
 
 pub type Refusal = already_over | wrong_state

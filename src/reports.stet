@@ -50,12 +50,19 @@ data Summary {
   won: Int,
   gave_up: Int,
   playing: Int,
+  cut_off: Int,
 }
 
 Summary is Json { writes_null = true }
 
 fn show_summary(caller: Staff<Text>, request: Request, level: Name, revision: Name) -> Summary {
-  read_map(caller, request, (level, revision), (design, map) => Summary {
+  read_map(caller, request, (level, revision), summarize)
+}
+
+fn summarize(design: Revision, map: StateMap) -> Summary {
+  claim result.won + result.gave_up + result.playing + result.cut_off == result.attempts
+
+  Summary {
     start: design.start,
     intended_moves: design.intended_moves,
     status: map.status(design.start),
@@ -64,7 +71,8 @@ fn show_summary(caller: Staff<Text>, request: Request, level: Name, revision: Na
     won: map.plays.count(play => play.outcome is :won),
     gave_up: map.plays.count(play => play.outcome is :gave_up),
     playing: map.plays.count(play => play.outcome is :playing),
-  })
+    cut_off: map.plays.count(play => play.outcome is :cut_off),
+  }
 }
 
 data SolutionQuery is http.Query { state: StateId? }

@@ -58,9 +58,9 @@ pub fn generated_plays(attempts: [(List<Action>, Outcome)]) -> List<Play> {
 }
 
 pub table ending_of(outcome: Outcome) -> Str {
-  :won     => "win"
-  :gave_up => "quit"
-  :playing => ""
+  :won                 => "win"
+  :gave_up             => "quit"
+  :playing or :cut_off => ""
 }
 
 // A level with a move from "u" to "v". The way to it and the way on from it both go down a road of

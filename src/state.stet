@@ -38,7 +38,7 @@ pub data Attempt {
 
 pub fn Attempt.outcome(self, now: Moment) -> Outcome {
   // A player who was cut off went on from their last known state, so they didn't give up there.
-  if @is_cut_off { return @progress.outcome }
+  if @is_cut_off { return :cut_off }
   @progress.outcome_after(now - @last_heard_at)
 }
 

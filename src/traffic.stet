@@ -51,7 +51,7 @@ pub fn of_states(plays: [Play], start: StateId) -> Map<StateId, StateTraffic> {
     match play.outcome {
       :won => states[here].wins += 1
       :gave_up => states[here].gave_up += 1
-      :playing => {}
+      :playing | :cut_off => {}
     }
   }
 

@@ -155,7 +155,8 @@ try:
     server.wait()
     server = start()
 
-    assert report(boss, "")["shortest_moves"] == 9_999
+    summary = report(boss, "")
+    assert summary["shortest_moves"] == 9_999 and summary["cut_off"] == 2
     assert len(report(boss, "/solution")["path"]) == 10_000
     assert len(report(boss, "/states?limit=10000")["items"]) == 10_000
     assert len(report(boss, "/moves?from=490000&limit=10000")["items"]) == 9_980
