@@ -120,6 +120,13 @@ spec fn was_played(event: Event, state: State, revision: RevisionKey) -> Bool {
   }
 }
 
+// Whether there's one play for each attempt at this revision, with that attempt's own outcome.
+spec fn has_each_outcome(plays: [Play], state: State, revision: RevisionKey, now: Moment) -> Bool {
+  attempts = state.attempts.all_with_key(it => it.revision, revision).to_list()
+  plays.size == attempts.size
+    and every i, play in plays { inside(attempts[i].1)?.outcome(now) == play.outcome }
+}
+
 // Merges everyone's attempts at one revision. Each report starts from this.
 pub fn map_of(state: State, viewer: Viewer, revision: RevisionKey, now: Moment) -> StateMap {
   proved require viewer.rank >= Role.designer.rank
@@ -130,6 +137,8 @@ pub fn map_of(state: State, viewer: Viewer, revision: RevisionKey, now: Moment) 
       was_recorded(event, result.plays) == was_played(event, state, revision)
     }
   }
+
+  claim has_each_outcome(result.plays, state, revision, now)
 
   StateMap(plays(state, viewer, revision, now))
 }
@@ -146,6 +155,8 @@ fn plays(state: State, viewer: Viewer, revision: RevisionKey, now: Moment) -> Li
       was_recorded(event, result) == was_played(event, state, revision)
     }
   }
+
+  claim has_each_outcome(result, state, revision, now)
 
   attempts = state.attempts.all_with_key(it => it.revision, revision).to_list()
   var found = List<Play>()
