@@ -36,12 +36,15 @@ pub type Ways {
     every after in node.afters { leads_on(@nodes, @moves, id, after) }
   }
   claim every link in @links { is_link(@nodes, @moves, link) }
+  claim every link in @links { is_kept(@nodes, link.before, link.after) }
 
 // What a claim can say of an id, even one that's out of range.
 pub spec fn is_node(nodes: [Node], id: Id) -> Bool { Int(id) < nodes.size }
 pub spec fn from_start(nodes: [Node], id: Id) -> Int { nodes.get(Int(id))?.from_start else 0 }
 pub spec fn to_win(nodes: [Node], id: Id) -> Int { nodes.get(Int(id))?.to_win else 0 }
 pub spec fn length(nodes: [Node], id: Id) -> Int { from_start(nodes, id) + to_win(nodes, id) }
+pub spec fn befores(nodes: [Node], id: Id) -> [Id] { nodes.get(Int(id))?.befores else [] }
+pub spec fn afters(nodes: [Node], id: Id) -> [Id] { nodes.get(Int(id))?.afters else [] }
 
 pub spec fn is_move(nodes: [Node], moves: Set<Move>, before: Id, after: Id) -> Bool {
   is_node(nodes, before)
@@ -66,6 +69,12 @@ pub spec fn is_link(nodes: [Node], moves: Set<Move>, link: Link) -> Bool {
   is_move(nodes, moves, link.before, link.after)
     and link.length == from_start(nodes, link.before) + 1 + to_win(nodes, link.after)
     and link.length >= max(length(nodes, link.before), length(nodes, link.after))
+}
+
+// If this move is on a shortest way to `after`, or on from `before`, that node lists it.
+pub spec fn is_kept(nodes: [Node], before: Id, after: Id) -> Bool {
+  (from_start(nodes, after) != from_start(nodes, before) + 1 or befores(nodes, after).has(before))
+    and (to_win(nodes, before) != to_win(nodes, after) + 1 or afters(nodes, before).has(after))
 }
 
 // A solution through any state goes through the start too, so none is shorter than the start's.

@@ -10,11 +10,11 @@
 // While it stays the same, each move leads one farther from the start.
 must only panic explicitly
 
-part proofs/tie_search
+part proofs/dead_ends, proofs/tie_search
 
 import ./shortest_ways {
-  from_start, Id, is_link, is_move, is_node, leads_back, leads_on, length, Link, start_is_shortest,
-  to_win, Ways,
+  afters, befores, from_start, Id, is_kept, is_link, is_move, is_node, leads_back, leads_on, length,
+  Link, start_is_shortest, to_win, Ways,
 }
 
 // What a solution still lacks: the way from the start to `back`, the way from `on` to a win, and
@@ -63,9 +63,33 @@ pub spec fn is_simple_solution(ways: Ways, path: [Id]) -> Bool {
     }
 }
 
+// A path, and the place in it from which one of its moves is made.
+pub spec data Shortcut { path: List<Id>, place: Int }
+
+// Whether `path` takes a shortest way to its move at `place`, and a shortest way on to a win, and
+// has no state twice.
+pub spec fn is_shortcut(ways: Ways, path: [Id], place: Int) -> Bool {
+  0 <= place < path.size - 1
+    and every i in 0..=place { from_start(ways.nodes, path[i]) == i }
+    and every i in place + 1..path.size { to_win(ways.nodes, path[i]) == path.size - 1 - i }
+    and every i in 1..path.size { is_kept(ways.nodes, path[i - 1], path[i]) }
+    and every j in 0..path.size {
+      every i in 0..j { path[i] != path[j] }
+    }
+}
+
+pub spec fn has_shortcut(ways: Ways, link: Link) -> Bool {
+  can_finish(ways, Ends { back: link.before, on: link.after })
+}
+
+// Until the search gives up, whatever it takes for a dead end really is one.
+pub spec fn Search.is_sound(self, ways: Ways) -> Bool {
+  @has_given_up or every ends in @dead_ends { not can_finish(ways, ends) }
+}
+
 // Returns none if all the shortest solutions through `link` repeat a state, or if it gives up.
 pub fn Search.solution_through(edit self, ways: Ways, link: Link) -> List<Id>? {
-  proved require is_link(ways.nodes, ways.moves, link) and start_is_shortest(ways.nodes)
+  proved require ways.links.has(link) and start_is_shortest(ways.nodes) and @is_sound(ways)
   claim if result is some(path) {
     is_simple_solution(ways, path) and path.size == link.length + 1
   }
@@ -75,8 +99,12 @@ pub fn Search.solution_through(edit self, ways: Ways, link: Link) -> List<Id>? {
     path[place] == link.before and path[place + 1] == link.after
   }
 
+  claim @stays_sound(old self, ways)
+  claim if has_shortcut(ways, link) { result is not none or @has_given_up }
+
   ends = Ends { back: link.before, on: link.after }
   if @follows_a_dead_end(ways, link) {
+    proof only_way_in_can_finish(ways, link, befores(ways.nodes, link.before)[0])
     @add_dead_end(ends)
     return none
   }
@@ -106,9 +134,11 @@ fn Search.add_dead_end(edit self, ends: Ends) {
 // Fills in the rest of the path, and returns false if that can't be done.
 // allow(may-not-terminate): each call takes a step along the path, and only a gap is crossed twice.
 fn Search.finish(edit self, ways: Ways, ends: Ends) -> Bool {
-  proved require is_under_way(ways, @path, ends)
+  proved require is_under_way(ways, @path, ends) and @is_sound(ways)
   claim keeps_the_middle(ways, old @path, @path, ends, result)
   claim if result { is_finished(ways, @path, ends) }
+  claim @stays_sound(old self, ways)
+  claim if can_finish(ways, ends) { result or @has_given_up }
 
   (back, on) = (ends.back, ends.on)
   if back == on or @dead_ends.has(ends) { return false }
@@ -130,12 +160,21 @@ fn Search.finish(edit self, ways: Ways, ends: Ends) -> Bool {
 
 fn Search.try_each(edit self, ways: Ways, ends: Ends, step: Step, choices: [Id]) -> Bool {
   proved require is_under_way(ways, @path, ends) and is_safe(ways, @path, ends, step)
+  proved require has_room(ways, ends, step) and @is_sound(ways)
   proved require every next in choices { is_choice(ways, ends, step, next) }
   claim keeps_the_middle(ways, old @path, @path, ends, result)
   claim if result { is_finished(ways, settled(ways, @path, ends, step), ends) }
+  claim @stays_sound(old self, ways)
+  claim if can_finish(ways, ends) and choices == all_choices(ways, ends, step) {
+    result or @has_given_up
+  }
 
-  for next in choices {
+  proof some_choice_can_finish(ways, @path, ends, step)
+  for done, next in choices {
     invariant is_under_way(ways, @path, ends) and is_safe(ways, @path, ends, step)
+    invariant @stays_sound(old self, ways)
+    invariant @has_given_up
+      or every tried in choices[..done] { not can_finish(ways, stepped(ways, ends, step, tried)) }
 
     if @wasted >= @give_up_at {
       @has_given_up = true
@@ -171,11 +210,13 @@ fn Ends.after(self, ways: Ways, step: Step, next: Id) -> Ends {
 
 // Whichever of `from` and `on` is behind takes the next step.
 fn Search.close_gap(edit self, ways: Ways, ends: Ends, from: Id, to: Id) -> Bool {
-  proved require ends.gap == :closing(from, to) and ends.back != ends.on
+  proved require ends.gap == :closing(from, to) and ends.back != ends.on and @is_sound(ways)
   proved require is_under_way(ways, @path, ends)
     and @path[place_of_on(ways, @path, ends)] == ends.on
   claim keeps_the_middle(ways, old @path, @path, ends, result)
   claim if result { is_finished(ways, @path, ends) }
+  claim @stays_sound(old self, ways)
+  claim if can_finish(ways, ends) { result or @has_given_up }
 
   if from == ends.on or (from != to and not is_behind(ways, from, to)) { return false }
   if is_behind(ways, ends.on, from) { return @try_each(ways, ends, :on, ends.on.afters) }
