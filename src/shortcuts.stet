@@ -4,13 +4,62 @@
 // through that move, if any of the shortest visits no state twice.
 must only panic explicitly
 
+part proofs/shortcuts
+
+import ./distances { Distances, follows }
 import ./play { Move, StateId }
-import ./shortest_ways { Id, is_node, Link, Ways }
+import ./shortest_ways {
+  are_distinct, are_measured, distances_from, Id, is_backward, is_kept, is_node, Link,
+  measures_from, state_of, Ways,
+}
 import ./state_map { is_solution, StateMap }
 import ./tie_search { Search }
 
 spec fn has_no_repeat(path: [StateId]) -> Bool {
   every later in 0..path.size { not path[..later].has(path[later]) }
+}
+
+spec fn is_shortcut(path: [StateId], start: StateId, intended: Size, map: StateMap) -> Bool {
+  is_solution(path, start, map.plays) and path.size - 1 < intended and has_no_repeat(path)
+}
+
+// Whether `path` gets to its move at `place` in the fewest moves, and wins in the fewest after it.
+spec fn is_shortest_through(
+  path: [StateId],
+  place: Int,
+  map: StateMap,
+  to_start: Distances,
+) -> Bool {
+  0 <= place < path.size - 1
+    and to_start.get(path[place]) is some(before)
+    and map.distance(path[place + 1]) is some(after)
+    and before == place
+    and before + 1 + after == path.size - 1
+}
+
+spec fn has_move(paths: [List<StateId>], before: StateId, after: StateId) -> Bool {
+  any path in paths {
+    any i in 1..path.size { path[i - 1] == before and path[i] == after }
+  }
+}
+
+// Whether every move that has a shortcut is in one of `paths`.
+spec fn is_whole(
+  paths: [List<StateId>],
+  map: StateMap,
+  start: StateId,
+  to_start: Distances,
+  intended: Size,
+) -> Bool {
+  opaque
+  every path: List<StateId> {
+    every place in 0..path.size - 1 {
+      if is_shortcut(path, start, intended, map)
+          and is_shortest_through(path, place, map, to_start) {
+        has_move(paths, path[place], path[place + 1])
+      }
+    }
+  }
 }
 
 // Each path comes once, and the shortest come first.
@@ -41,10 +90,7 @@ pub fn find(
   proved require (count - 1) * intended <= max_states_on_page
   claim result.paths.size <= count
 
-  claim every path in result.paths {
-    is_solution(path, start, map.plays) and path.size - 1 < intended and has_no_repeat(path)
-  }
-
+  claim every path in result.paths { is_shortcut(path, start, intended, map) }
   claim is_in_order(result.paths)
 
   // If the level can be won too soon, the designer is shown the quickest way.
@@ -52,6 +98,14 @@ pub fn find(
     result.paths.size > 0 and result.paths[0].size == best + 1
   }
 
+  // A list that fits on its page, and gives no warning, leaves nothing out.
+  claim if distances_from(start, map) returns to_start {
+    if skip == 0 and result.paths.size < count and not result.may_be_incomplete {
+      is_whole(result.paths, map, start, to_start, intended)
+    }
+  }
+
+  proof none_beats_the_shortest(map, start, intended)
   shortest = map.solution(start) else return Listing {}
   if shortest.size - 1 >= intended or count == 0 { return Listing {} }
 
@@ -67,6 +121,11 @@ pub fn find(
       every later in ways.links[done..] { path.size <= later.length + 1 }
     }
 
+    invariant search.is_sound(ways)
+    invariant every path in found { is_shortcut(path, start, intended, map) }
+    invariant skip > 0 or (found.first() == shortest and lists_all(found, ways, shown))
+    invariant search.has_given_up or are_settled(ways.links[..done], ways, shortest, shown)
+
     if found.size == count { break }
 
     // Shortcuts come shortest first, so an earlier one with this move is a shortest through it.
@@ -74,11 +133,13 @@ pub fn find(
     if search.is_spent() { return Listing { paths: found, may_be_incomplete: true } }
 
     ids = search.solution_through(ways, link) else continue
+    proof path_lists_its_moves(found, states_along(ids, ways), ids, ways)
     show(edit shown, ids)
     if passed >= skip { found.push(states_along(ids, ways)) }
     passed += 1
   }
 
+  proof no_move_is_left_out(ways, map, start, intended, found, shown)
   Listing { paths: found, may_be_incomplete: search.has_given_up }
 }
 
@@ -92,19 +153,23 @@ spec fn is_shown(path: [StateId], ways: Ways, shown: Set<(Id, Id)>) -> Bool {
 }
 
 spec fn makes(path: [StateId], place: Int, ways: Ways, link: Link) -> Bool {
-  path.get(place) == ways.nodes.get(Int(link.before))?.state
-    and path.get(place + 1) == ways.nodes.get(Int(link.after))?.state
+  path.get(place) == state_of(ways.nodes, link.before)
+    and path.get(place + 1) == state_of(ways.nodes, link.after)
 }
 
 fn show(edit shown: Set<(Id, Id)>, ids: [Id]) {
   claim every move in old shown { shown.has(move) }
   claim every i in 1..ids.size { shown.has((ids[i - 1], ids[i])) }
+  claim every move in shown {
+    (old shown).has(move) or any i in 1..ids.size { move == (ids[i - 1], ids[i]) }
+  }
 
   for i in 1..ids.size { shown.add((ids[i - 1], ids[i])) }
 }
 
 fn states_along(ids: [Id], ways: Ways) -> List<StateId> {
   proved require every id in ids { is_node(ways.nodes, id) }
+  claim are_along(result, ids, ways)
 
   ids.map(id => ways.nodes[id].state)
 }

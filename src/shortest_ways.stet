@@ -40,6 +40,7 @@ pub type Ways {
 
 // What a claim can say of an id, even one that's out of range.
 pub spec fn is_node(nodes: [Node], id: Id) -> Bool { Int(id) < nodes.size }
+pub spec fn state_of(nodes: [Node], id: Id) -> StateId? { nodes.get(Int(id))?.state }
 pub spec fn from_start(nodes: [Node], id: Id) -> Int { nodes.get(Int(id))?.from_start else 0 }
 pub spec fn to_win(nodes: [Node], id: Id) -> Int { nodes.get(Int(id))?.to_win else 0 }
 pub spec fn length(nodes: [Node], id: Id) -> Int { from_start(nodes, id) + to_win(nodes, id) }
@@ -86,16 +87,40 @@ pub spec fn start_is_shortest(nodes: [Node]) -> Bool {
   }
 }
 
+// No state has two nodes.
+pub spec fn are_distinct(nodes: [Node]) -> Bool {
+  every i, one in nodes {
+    every j, other in nodes { i == j or one.state != other.state }
+  }
+}
+
+pub spec fn Ways.has_link(self, move: Move) -> Bool {
+  any link in @links {
+    state_of(@nodes, link.before) == move.before and state_of(@nodes, link.after) == move.after
+  }
+}
+
+// Whether some solution through `move` is shorter than intended.
+spec fn is_short(move: Move, map: StateMap, to_start: Distances, intended: Size) -> Bool {
+  to_start.get(move.before) is some(before)
+    and map.distance(move.after) is some(after)
+    and before + 1 + after < intended
+}
+
+// Whether the nodes have their true distances, and every move that's short enough has a link.
+pub spec fn Ways.are_all_of(self, map: StateMap, to_start: Distances, intended: Size) -> Bool {
+  are_distinct(@nodes) and are_measured(@nodes, map, to_start) and every move in map.moves {
+    if is_short(move, map, to_start, intended) { @has_link(move) }
+  }
+}
+
 pub fn Ways.new(map: StateMap, start: StateId, intended: Size) -> Ways {
   claim identical(result.moves, map.moves) and start_is_shortest(result.nodes)
   claim every node in result.nodes {
     map.distance(node.state) == node.to_win and (node.from_start > 0 or node.state == start)
   }
 
-  // No state has two nodes.
-  claim every i, one in result.nodes {
-    every j, other in result.nodes { i == j or one.state != other.state }
-  }
+  claim result.are_all_of(map, distances_from(start, map), intended)
 
   // The links are in the order of their lengths, and all are short enough.
   claim every link in result.links {
@@ -106,7 +131,7 @@ pub fn Ways.new(map: StateMap, start: StateId, intended: Size) -> Ways {
     every i in 0..j { result.links[i].length <= result.links[j].length }
   }
 
-  to_start = Distances(backward(map.moves), Set.of([start]))
+  to_start = distances_from(start, map)
   var ways = Ways { moves: proof_only(map.moves) }, ids = Map<Str, Id>()
   moves = short_moves(map, to_start, intended)
   for done, (length, _, before, after) in moves {
@@ -114,6 +139,10 @@ pub fn Ways.new(map: StateMap, start: StateId, intended: Size) -> Ways {
     invariant are_measured(ways.nodes, map, to_start) and are_listed(ways.nodes, ids)
     invariant ways.links.size == done
     invariant every i, link in ways.links { link.length == moves[i].0 }
+    invariant every i in 0..done {
+      state_of(ways.nodes, ways.links[i].before) == moves[i].2
+        and state_of(ways.nodes, ways.links[i].after) == moves[i].3
+    }
 
     proof distances.one_move_farther(to_start, Move { before: after, after: before })
     proof distances.one_move_farther(map.to_win, Move { before, after })
@@ -135,7 +164,7 @@ pub fn Ways.new(map: StateMap, start: StateId, intended: Size) -> Ways {
   ways
 }
 
-spec fn are_measured(nodes: [Node], map: StateMap, to_start: Distances) -> Bool {
+pub spec fn are_measured(nodes: [Node], map: StateMap, to_start: Distances) -> Bool {
   every node in nodes {
     to_start.get(node.state) == node.from_start and map.distance(node.state) == node.to_win
   }
@@ -146,9 +175,26 @@ spec fn are_listed(nodes: [Node], ids: Map<Str, Id>) -> Bool {
     and every state, id in ids { is_node(nodes, id) and nodes[Int(id)].state == state }
 }
 
+// The fewest moves from the start to each state.
+pub fn distances_from(start: StateId, map: StateMap) -> Distances {
+  claim measures_from(result, start, map)
+
+  Distances(backward(map.moves), Set.of([start]))
+}
+
+pub spec fn measures_from(to_start: Distances, start: StateId, map: StateMap) -> Bool {
+  is_backward(to_start.moves, map.moves)
+    and to_start.goals.has(start)
+    and every goal in to_start.goals { goal == start }
+}
+
+pub spec fn is_backward(turned: Set<Move>, moves: Set<Move>) -> Bool {
+  every move in moves { turned.has(Move { before: move.after, after: move.before }) }
+    and every move in turned { moves.has(Move { before: move.after, after: move.before }) }
+}
+
 fn backward(moves: Set<Move>) -> Set<Move> {
-  claim every move in moves { result.has(Move { before: move.after, after: move.before }) }
-  claim every move in result { moves.has(Move { before: move.after, after: move.before }) }
+  claim is_backward(result, moves)
 
   var turned = Set<Move>()
   for move in moves { turned.put(Move { before: move.after, after: move.before }) }
@@ -166,6 +212,12 @@ fn short_moves(map: StateMap, to_start: Distances, intended: Size) -> List<(Size
       and map.distance(after) is some(moves_after)
       and length == moves_before + 1 + moves_after
       and length < intended
+  }
+
+  claim every move in map.moves {
+    if is_short(move, map, to_start, intended) {
+      any (_, _, before, after) in result { before == move.before and after == move.after }
+    }
   }
 
   claim every j in 0..result.size {

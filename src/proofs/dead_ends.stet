@@ -4,6 +4,7 @@
 // become a dead end.
 part of tie_search
 
+// Giving up leaves false dead ends behind, so the search must never forget that it did.
 spec fn Search.stays_sound(self, earlier: Search, ways: Ways) -> Bool {
   @is_sound(ways) and (@has_given_up or not earlier.has_given_up)
 }
@@ -36,6 +37,13 @@ spec fn can_finish(ways: Ways, ends: Ends) -> Bool {
 proof fn ends_can_finish(ways: Ways, shortcut: Shortcut, ends: Ends) {
   require lies_on(ways, shortcut, ends)
   claim can_finish(ways, ends)
+}
+
+pub proof fn path_is_a_shortcut(ways: Ways, path: [Id], place: Int, link: Link) {
+  require is_shortcut(ways, path, place), path[place] == link.before, path[place + 1] == link.after
+  claim has_shortcut(ways, link)
+
+  ends_can_finish(ways, Shortcut { path, place }, Ends { back: link.before, on: link.after })
 }
 
 proof fn length_rises_inward(ways: Ways, path: [Id], place: Int, i: Int, j: Int) {
@@ -83,6 +91,7 @@ proof fn shortcut_goes_on(ways: Ways, so_far: [Id], ends: Ends, step: Step, shor
   }
 }
 
+// Whether the end that takes `step` has any way left to go.
 spec fn has_room(ways: Ways, ends: Ends, step: Step) -> Bool {
   match step {
     :back => from_start(ways.nodes, ends.back) > 0
