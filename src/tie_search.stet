@@ -172,7 +172,6 @@ fn Search.try_each(edit self, ways: Ways, ends: Ends, step: Step, choices: [Id])
   proof some_choice_can_finish(ways, @path, ends, step)
   for done, next in choices {
     invariant is_under_way(ways, @path, ends) and is_safe(ways, @path, ends, step)
-    invariant @stays_sound(old self, ways)
     invariant @has_given_up
       or every tried in choices[..done] { not can_finish(ways, stepped(ways, ends, step, tried)) }
 

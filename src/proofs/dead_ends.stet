@@ -42,8 +42,6 @@ proof fn ends_can_finish(ways: Ways, shortcut: Shortcut, ends: Ends) {
 pub proof fn path_is_a_shortcut(ways: Ways, path: [Id], place: Int, link: Link) {
   require is_shortcut(ways, path, place), path[place] == link.before, path[place + 1] == link.after
   claim has_shortcut(ways, link)
-
-  ends_can_finish(ways, Shortcut { path, place }, Ends { back: link.before, on: link.after })
 }
 
 proof fn length_rises_inward(ways: Ways, path: [Id], place: Int, i: Int, j: Int) {
@@ -51,12 +49,10 @@ proof fn length_rises_inward(ways: Ways, path: [Id], place: Int, i: Int, j: Int)
   claim length(ways.nodes, path[i]) <= length(ways.nodes, path[j])
   decreases j - i
 
-  if i < j {
-    prove is_kept(ways.nodes, path[j - 1], path[j])
-    length_rises_inward(ways, path, place, i, j - 1)
-  }
+  if i < j { length_rises_inward(ways, path, place, i, j - 1) }
 }
 
+// The choice that works is the shortcut's own next state, in the direction of the step.
 proof fn shortcut_goes_on(ways: Ways, so_far: [Id], ends: Ends, step: Step, shortcut: Shortcut) {
   require is_under_way(ways, so_far, ends),
     is_safe(ways, so_far, ends, step),
@@ -71,14 +67,10 @@ proof fn shortcut_goes_on(ways: Ways, so_far: [Id], ends: Ends, step: Step, shor
     :back | :open(_) => {
       at = from_start(ways.nodes, ends.back)
       prove is_kept(ways.nodes, path[at - 1], path[at])
-      prove all_choices(ways, ends, step).has(path[at - 1])
-      ends_can_finish(ways, shortcut, stepped(ways, ends, step, path[at - 1]))
     }
     :on => {
       at = place_of_on(ways, path, ends)
-      prove is_kept(ways.nodes, path[at], path[at + 1])
       prove all_choices(ways, ends, step).has(path[at + 1])
-      ends_can_finish(ways, shortcut, stepped(ways, ends, step, path[at + 1]))
     }
     :close(to) => if ends.gap is :closing(from, _) {
       at = from_start(ways.nodes, from)
@@ -136,11 +128,10 @@ proof fn only_way_in_can_finish(ways: Ways, link: Link, previous: Id) {
   (ends, way_in) =
     (Ends { back: link.before, on: link.after }, Ends { back: previous, on: link.before })
   at = from_start(ways.nodes, link.before)
-  prove leads_back(ways.nodes, ways.moves, link.before, previous)
   prove every shortcut: Shortcut {
     if lies_on(ways, shortcut, ends) { can_finish(ways, way_in) }
   } by {
-    prove is_kept(ways.nodes, shortcut.path[at - 1], shortcut.path[at])
+    // The shortcut may join these ends by other moves, so put the link in their place.
     path = shortcut.path[..at + 1] + shortcut.path[place_of_on(ways, shortcut.path, ends)..]
     ends_can_finish(ways, Shortcut { path, place: at - 1 }, way_in)
   }

@@ -83,9 +83,7 @@ proof fn link_has_shortcut(
   claim tie_search.has_shortcut(ways, link)
 
   ids = path.map(state => id_of(ways, state, link.before))
-  prove every i in 0..path.size { state_of(ways.nodes, ids[i]) == path[i] } by {
-    prove ways.has_link(Move { before: path[max(i, 1) - 1], after: path[max(i, 1)] })
-  }
+  prove every i in 0..path.size { state_of(ways.nodes, ids[i]) == path[i] }
 
   prove every i in 1..path.size { is_kept(ways.nodes, ids[i - 1], ids[i]) }
   prove ids[place] == link.before and ids[place + 1] == link.after
@@ -145,8 +143,6 @@ proof fn path_lists_its_moves(paths: [List<StateId>], path: List<StateId>, ids: 
   claim every move: (Id, Id) {
     if is_listed(paths, ways, move) { is_listed(paths + [path], ways, move) }
   }
-
-  prove (paths + [path])[paths.size] == path
 }
 
 // Whether each of `links` that has a shortcut is in `shown`, or on `shortest`.
