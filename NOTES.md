@@ -27,6 +27,11 @@ None.
     out.
 13. Every attempt is counted in exactly one of `won`, `gave_up`, `playing` and `cut_off`, and it's the
     outcome that the attempt itself shows.
+14. Every attempt that gave up is in exactly one row of the reasons, and no other attempt is. So the
+    rows' `gave_up` add up to the summary's.
+15. A move is blamed for a give-up only if it's a wrong turn that each of the row's attempts really
+    made. An undo, a restart or a step of a shortest solution never is.
+16. The first page of reasons on a full revision comes in a few seconds.
 
 ## Other rules
 - Wandering is counted in actions and not in seconds, so a tea break or a late upload doesn't make a
@@ -46,8 +51,9 @@ None.
 - A state ID is taken to stand for the whole position, so a move that one player made from it is open
   to anyone who gets there. The service can't check that a move was legal.
 - An undo may lead to any state, even one that the attempt hasn't been in.
-- A restart goes on with the same attempt. Someone who restarts and then quits gave up at the start,
-  as did someone who never moved.
+- A restart goes on with the same attempt. In the states and the give-ups, someone who restarts and
+  then quits gave up at the start, as did someone who never moved. The reasons go by their last move.
+- An attempt is newer than another if it was begun later, whenever either was given up.
 - An attempt that was given up by silence may go on, and is then no longer counted as given up.
 - A batch that's sent again under the same `Idempotency-Key` gets its first reply, with the outcome
   of that time, even if the attempt has been cut off since.
@@ -56,6 +62,7 @@ None.
 - A wrong turn that's made while wandering has a wander of its own, so one action may count for
   several.
 - A state that nobody has reached is unproven too.
-- A removed member's attempts stay in the maps, under an id that no longer has a name.
+- A removed member's attempts stay in the maps, under an id that no longer has a name. They still
+  count among the `players`, and someone who's added again counts as another person.
 - A forgotten password can't be reset. Remove the member, and add them again.
 - Each page of a report is worked out afresh, so rows may shift between pages while people play.
