@@ -169,7 +169,11 @@ fn plays(state: State, viewer: Viewer, revision: RevisionKey, now: Moment) -> Li
     }
 
     visible = viewer.read(stored) else panic("a designer sees every attempt")
-    found.push(Play { events: events(state, viewer, revision, id), outcome: visible.outcome(now) })
+    found.push(Play {
+      player: stored.owner,
+      events: events(state, viewer, revision, id),
+      outcome: visible.outcome(now),
+    })
   }
 
   prove every (id, _) in attempts { inside(state.attempts.row(id))?.revision == revision }

@@ -254,7 +254,7 @@ test "a solution merges testers' moves, but never another revision's or level's"
       == `{"state":"pit","status":"unproven","distance":null,"path":null}`
     expect boss.get(r1).body
       == `{"start":"s","intended_moves":4,"status":"solvable","shortest_moves":2,`
-        + `"attempts":3,"won":1,"gave_up":1,"playing":1,"cut_off":0}`
+        + `"attempts":3,"won":1,"gave_up":1,"playing":1,"cut_off":0,"players":2,"players_lost":1}`
     expect boss.get(r2).text_at("status") == "unproven" and boss.get(r2).int_at("cut_off") == 0
     expect boss.get("/levels/twelve/revisions/r3").status() == 404
     expect ann.get(r1).status() == 403 and ann.get("{r1}/solution").status() == 403

@@ -7,6 +7,7 @@ import server/verbs { Verbs }
 import ./access
 import ./paging { Page, Window }
 import ./play { StateId }
+import ./players
 import ./shortcuts
 import ./state { database, Name, Revision, RevisionKey }
 import ./state_map { StateMap, Status }
@@ -51,6 +52,8 @@ data Summary {
   gave_up: Int,
   playing: Int,
   cut_off: Int,
+  players: Int,
+  players_lost: Int,
 }
 
 Summary is Json { writes_null = true }
@@ -72,6 +75,8 @@ fn summarize(design: Revision, map: StateMap) -> Summary {
     gave_up: map.plays.count(play => play.outcome is :gave_up),
     playing: map.plays.count(play => play.outcome is :playing),
     cut_off: map.plays.count(play => play.outcome is :cut_off),
+    players: players.everyone(map.plays).size,
+    players_lost: players.lost(map.plays).size,
   }
 }
 

@@ -24,12 +24,12 @@ fn read_word(word: Str, state: StateId) -> (Event, StateId) {
   }
 }
 
-pub fn plays_of(scripts: [Text]) -> List<Play> {
+pub fn plays_of(scripts: [Text], player: Str = "ann") -> List<Play> {
   scripts.map(script => {
     events = events_of(script)
     var progress = Progress { state: "s" }
     for event in events { progress.apply("s", event) }
-    Play { events, outcome: progress.outcome }
+    Play { player, events, outcome: progress.outcome }
   })
 }
 
