@@ -3,7 +3,7 @@
 // A player wanders until they restart, come back to the state that they left, or get nearer to a
 // win than the wrong turn put them. They needn't get as near as they were before it. Otherwise,
 // once a shortcut was found, everyone who played the level as intended would seem to be wandering.
-import ./play { Event, Move, Play, StateId }
+import ./play { Event, Move, Outcome, StateId }
 import ./state_map { StateMap }
 import ./traffic { Tally }
 
@@ -22,7 +22,7 @@ pub fn WrongTurn.mean_wander(self) -> F64 { F64(@total_wander) / F64(@made.times
 pub fn commonest(map: StateMap) -> List<WrongTurn> {
   var turns = Map<Move, WrongTurn>()
   for attempt, play in map.plays {
-    for wander in reverse wanders_in(play, map) {
+    for wander in reverse wanders_in(play.events, play.outcome, map) {
       edit turn = turns.get_or_insert_by(wander.move, () => WrongTurn { move: wander.move })
       turn.made.add(attempt)
       turn.total_wander += wander.actions
@@ -37,6 +37,14 @@ pub fn commonest(map: StateMap) -> List<WrongTurn> {
 // Lists the wrong turns after which anyone wandered, beginning with the longest on average.
 pub fn traps(map: StateMap) -> List<WrongTurn> {
   commonest(map).filter(turn => turn.total_wander > 0).sorted_by(turn => -turn.mean_wander())
+}
+
+// Finds the earliest wrong turn that would still have a player wandering, if they gave up after
+// `events`. Returns its position among those, and the move.
+pub fn first_unescaped(events: [Event], map: StateMap) -> (Int, Move)? {
+  wanders = wanders_in(events, :gave_up, map)
+  earliest = try wanders.last_where(wander => wander.gave_up)
+  (earliest.at, earliest.move)
 }
 
 // Compares two distances to a win. Any known one is nearer than an unproven one.
@@ -58,23 +66,24 @@ fn is_wrong_turn(move: Move, map: StateMap) -> Bool {
   before is not none and move.after != move.before and after != 0 and not is_nearer(after, before)
 }
 
-// `actions` counts the moves and undos between the wrong turn and the way out of it.
-data Wander { move: Move, actions: Size, gave_up: Bool }
+// `at` is the wrong turn's position among the events. `actions` counts the moves and undos between
+// it and the way out of it.
+data Wander { at: Int, move: Move, actions: Size, gave_up: Bool }
 
 // Lists an attempt's wrong turns from last to first. Wanders overlap, so going backward is what
 // keeps this to one pass: it already knows where each could end.
-fn wanders_in(play: Play, map: StateMap) -> List<Wander> {
-  action_count = play.events.count(event => event is :move(_) | :undo(_) | :restart)
+fn wanders_in(events: [Event], outcome: Outcome, map: StateMap) -> List<Wander> {
+  action_count = events.count(event => event is :move(_) | :undo(_) | :restart)
   var found = List<Wander>(), ahead = Ahead { end: action_count }
-  for at, event in reverse play.events {
+  for at, event in reverse events {
     match event {
       :move(move) => {
         nearer = ahead.arrive(at, move.after, map.distance(move.after))
         if not is_wrong_turn(move, map) { continue }
 
         way_out = min(nearer, ahead.arrivals.get(move.before) else ahead.end)
-        gave_up = way_out == action_count and play.outcome is :gave_up
-        found.push(Wander { move, actions: way_out - at - 1, gave_up })
+        gave_up = way_out == action_count and outcome is :gave_up
+        found.push(Wander { at, move, actions: way_out - at - 1, gave_up })
       }
       :undo(undo) => _ = ahead.arrive(at, undo.after, map.distance(undo.after))
       :restart => ahead = Ahead { end: at }

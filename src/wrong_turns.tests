@@ -1,4 +1,4 @@
-import ./play { Outcome }
+import ./play { Play }
 import ./scripts { Action, generated_plays, plays_of }
 
 // Each turn's move, attempts, total wander and give-ups.
@@ -56,7 +56,7 @@ fn plain_wanders(play: Play, map: StateMap) -> List<Wander> {
       actions += 1
     }
 
-    found.push(Wander { move, actions, gave_up: not got_out and play.outcome is :gave_up })
+    found.push(Wander { at, move, actions, gave_up: not got_out and play.outcome is :gave_up })
   }
 
   found
@@ -65,7 +65,7 @@ fn plain_wanders(play: Play, map: StateMap) -> List<Wander> {
 test "the one pass agrees with playing forward" (attempts: List<(List<Action>, Outcome)>) {
   map = StateMap(plays_of(["1 2 3 4 win"]) + generated_plays(attempts))
   for play in map.plays {
-    expect wanders_in(play, map).reversed() == plain_wanders(play, map)
+    expect wanders_in(play.events, play.outcome, map).reversed() == plain_wanders(play, map)
   }
 
   expect commonest(map).all(turn => turn.gave_up <= turn.made.attempts)

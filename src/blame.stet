@@ -1,0 +1,55 @@
+// Why one attempt was given up. Most players back out before they quit, so an attempt is judged as
+// it stood just after its last move.
+import json { Json }
+import ./play { Event, Move, StateId }
+import ./state_map { StateMap }
+import ./wrong_turns
+
+// README.md explains these.
+pub type Kind = never_moved | strayed | no_known_way | wandering | on_course
+pub Kind is Json
+
+// What's blamed is the move from `before` to `state`, or just the state if there's no `before`.
+pub data Reason { kind: Kind, before: StateId?, state: StateId }
+
+// `event` is the position of the move that's blamed, or of the last move if a state is.
+pub data Charge { reason: Reason, event: Int? }
+
+fn on_state(kind: Kind, state: StateId, event: Int?) -> Charge {
+  Charge { reason: Reason { kind, before: none, state }, event }
+}
+
+fn on_move(kind: Kind, move: Move, event: Int) -> Charge {
+  Charge { reason: Reason { kind, before: move.before, state: move.after }, event }
+}
+
+// Judges the events of an attempt that was given up.
+pub fn charge(events: [Event], start: StateId, map: StateMap) -> Charge {
+  last = events.find_last_where(is_real_move) else return on_state(:never_moved, start, none)
+  :move(last_move) = events[last] else panic("a real move is a move")
+  first = (events[..last].find_last_where(event => event is :restart) else -1) + 1
+  last_try = events[first..=last]
+
+  if map.distance(last_move.after) is not none {
+    return match wrong_turns.first_unescaped(last_try, map) {
+      some((at, turn)) => on_move(:wandering, turn, first + at)
+      none => on_state(:on_course, last_move.after, last)
+    }
+  }
+
+  exit = last_try.find_last_where(event => leaves_known_ways(event, map))
+  if exit is some(at) and last_try[at] is :move(move) {
+    on_move(:strayed, move, first + at)
+  } else {
+    on_state(:no_known_way, last_move.after, last)
+  }
+}
+
+fn is_real_move(event: Event) -> Bool { event is :move(move) and move.after != move.before }
+
+// Whether this move or undo goes from a solvable state to an unproven one.
+fn leaves_known_ways(event: Event, map: StateMap) -> Bool {
+  event is :move(step) | :undo(step)
+    and map.distance(step.before) is not none
+    and map.distance(step.after) is none
+}
