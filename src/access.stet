@@ -170,6 +170,7 @@ fn plays(state: State, viewer: Viewer, revision: RevisionKey, now: Moment) -> Li
 
     visible = viewer.read(stored) else panic("a designer sees every attempt")
     found.push(Play {
+      id,
       player: stored.owner,
       events: events(state, viewer, revision, id),
       outcome: visible.outcome(now),

@@ -558,6 +558,164 @@ test "a discarded attempt leaves the map, and a removed tester's attempts stay" 
   })
 }
 
+const usual_win = "a b w win"
+const reasons_path = "{r1}/reasons"
+
+// Gives the scenario a designer, Dee, and three testers, Ann, Bob and Cat.
+fn with_team(scenario: fn(TestClient, TestClient, TestClient, TestClient)) {
+  with_level(() => {
+    testers = ["ann", "bob", "cat"].map(name => new_member(name, "tester"))
+    scenario(new_member("dee", "designer"), testers[0], testers[1], testers[2])
+  })
+}
+
+// Makes an attempt at r1, and returns its id.
+fn played(player: TestClient, script: Str) -> Text {
+  send(player, begin(player), 0, script).text_at("id")
+}
+
+// Each row of r1's reasons, as its fields in order and then its examples, without quotes.
+fn reason_rows(designer: TestClient, query: Str = "") -> List<Text> {
+  page = designer.get("{reasons_path}{query}")
+  List.filled_by(Size(page.int_at("items.size")), i => {
+    fields = "kind before state distance attempts gave_up players players_lost".words()
+      .map(field => page.json_at("items.{i}.{field}"))
+    examples = List.filled_by(Size(page.int_at("items.{i}.examples.size")), n => {
+      example = "items.{i}.examples.{n}"
+      "{page.json_at("{example}.attempt")}@{page.json_at("{example}.event")}"
+    })
+
+    (fields + examples).join(" ").replace(`"`, "")
+  })
+}
+
+fn players_and_lost(designer: TestClient) -> (Int, Int) {
+  summary = designer.get(r1)
+  (summary.int_at("players"), summary.int_at("players_lost"))
+}
+
+test "a give-up is blamed on the move that strayed, by the map as it is now" with scenarios {
+  with_team((dee, ann, bob, _) => {
+    play(dee, [usual_win])
+    (anns, bobs) = (played(ann, "a pit hole restart quit"), played(bob, "a pit quit"))
+    expect dee.get(reasons_path).body
+      == `{"items":[{"kind":"strayed","before":"a","state":"pit","distance":null,"attempts":2,`
+        + `"gave_up":2,"players":2,"players_lost":2,"examples":[`
+        + `{"attempt":"`
+        + bobs
+        + `","event":1},{"attempt":"`
+        + anns
+        + `","event":1}]}],"next":null}`
+    expect players_and_lost(dee) == (3, 2)
+    give_ups = dee.get("{r1}/give-ups")
+    expect column(give_ups, "state") == ["s", "pit"] and column(give_ups, "gave_up") == ["1", "1"]
+
+    play(ann, [usual_win])
+    one_row = "strayed a pit null 2 2 2 1 {bobs}@1 {anns}@1"
+    expect reason_rows(dee) == [one_row] and players_and_lost(dee) == (3, 1)
+
+    way_out = played(dee, "a pit b w win")
+    expect reason_rows(dee)
+      == ["wandering a pit 2 3 1 1 1 {bobs}@1", "strayed pit hole null 1 1 1 0 {anns}@2"]
+    expect dee.delete("/attempts/{way_out}").status() == 204
+    expect reason_rows(dee) == [one_row]
+
+    summary = dee.get(r1).body
+    expect dee.delete("/members/{dee.get("/attempts/{bobs}").text_at("player")}").status() == 204
+    expect reason_rows(dee) == [one_row] and dee.get(r1).body == summary
+  })
+}
+
+test "someone who could still win was wandering, or else on course" with scenarios {
+  with_team((dee, ann, bob, cat) => {
+    play(dee, ["a x y x a b w win"])
+    (anns, bobs) = (played(ann, "a x y quit"), played(bob, "a x y x quit"))
+    cats = played(cat, "a x a b undo:a restart s quit")
+    expect reason_rows(dee)
+      == ["wandering a x 3 4 2 2 2 {bobs}@1 {anns}@1", "on_course null b 1 2 1 1 1 {cats}@3"]
+  })
+}
+
+test "no move is blamed on a revision that nobody has won" with scenarios {
+  with_team((dee, ann, bob, cat) => {
+    (anns, bobs) = (played(ann, "p q restart quit"), played(bob, "quit"))
+    cats = played(cat, "s restart quit")
+    expect reason_rows(dee) == [
+      "never_moved null s null 3 2 2 2 {cats}@null {bobs}@null",
+      "no_known_way null q null 1 1 1 1 {anns}@1",
+    ]
+  })
+}
+
+test "only the last try is judged, and an undo is never blamed" with scenarios {
+  with_team((dee, ann, bob, cat) => {
+    play(dee, [usual_win])
+    (anns, bobs) = (played(ann, "a pit undo:a pit quit"), played(bob, "a pit restart a quit"))
+    cats = played(cat, "a undo:z y quit")
+    expect reason_rows(dee) == [
+      "no_known_way null y null 1 1 1 1 {cats}@2",
+      "on_course null a 2 4 1 1 1 {bobs}@3",
+      "strayed a pit null 2 1 1 1 {anns}@3",
+    ]
+  })
+}
+
+test "reasons are ranked by people and not attempts, in pages, for designers only" with scenarios {
+  with_team((dee, ann, bob, cat) => {
+    play(dee, [usual_win])
+    anns = List.filled_by(4, _ => played(ann, "p quit"))
+    (bobs, cats) = (played(bob, "a pit quit"), played(cat, "a pit quit"))
+    first = "strayed a pit null 2 2 2 2 {cats}@1 {bobs}@1"
+    second = "strayed s p null 4 4 1 1 {anns[3]}@0 {anns[2]}@0 {anns[1]}@0"
+    expect reason_rows(dee) == [first, second]
+
+    expect reason_rows(dee, "?limit=1") == [first] and reason_rows(dee, "?from=1") == [second]
+    expect dee.get("{reasons_path}?limit=1").json_at("next") == `"1"`
+    expect ann.get(reasons_path).status() == 403 and anonymous().get(reasons_path).status() == 401
+    expect dee.get("/levels/twelve/revisions/r3/reasons").status() == 404
+  })
+}
+
+test "a silent player has a reason, until they come back" with scenarios {
+  with_team((dee, ann, _, _) => {
+    play(dee, [usual_win])
+    anns = played(ann, "a pit")
+    expect dee.get(reasons_path).body == `{"items":[],"next":null}`
+    expect players_and_lost(dee) == (2, 0)
+
+    wait(31m)
+    expect reason_rows(dee) == ["strayed a pit null 1 1 1 1 {anns}@1"]
+    expect players_and_lost(dee) == (2, 1)
+
+    expect send(ann, "/attempts/{anns}", 2, "undo:a", from: "pit").status() == 200
+    expect reason_rows(dee).is_empty() and players_and_lost(dee) == (2, 0)
+  })
+}
+
+test "an attempt that was cut off has no reason" with scenarios {
+  with_team((dee, ann, _, _) => {
+    play(dee, [usual_win])
+    (first, second) = (played(ann, "restart ".repeat(49_997) + "quit"), played(ann, "a pit"))
+    refusal = send(ann, "/attempts/{second}", 2, "quit")
+    expect refusal.status() == 409 and refusal.text_at("error") == "player_full"
+
+    only_row = "never_moved null s 3 3 1 1 1 {first}@null"
+    expect reason_rows(dee) == [only_row]
+    wait(31m)
+    expect reason_rows(dee) == [only_row]
+  })
+}
+
+test "examples go by when their attempts began, and count events across batches" with scenarios {
+  with_team((dee, ann, bob, _) => {
+    play(dee, [usual_win])
+    (anns, bobs) = (played(ann, "a restart"), played(bob, "pit quit"))
+    wait(1m)
+    expect send(ann, "/attempts/{anns}", 2, "s pit quit").status() == 200
+    expect reason_rows(dee) == ["strayed s pit null 2 2 2 2 {bobs}@0 {anns}@3"]
+  })
+}
+
 // Each slot has one attempt at a time. The first two are at r1, and the third is at r2.
 type Slot = Int where 0 <= it <= 2
 type Word = a | b | c | undo | restart | win

@@ -16,7 +16,7 @@ pub type Outcome = playing | won | gave_up | cut_off
 pub Outcome is Json
 
 // An attempt as the reports see it.
-pub data Play { player: Text, events: List<Event>, outcome: Outcome }
+pub data Play { id: Text, player: Text, events: List<Event>, outcome: Outcome }
 
 // Where an attempt's events have left it. No event cuts it off, so `Attempt.outcome` adds that.
 pub data Progress { state: StateId, outcome: Outcome = :playing, event_count: Size = 0 }

@@ -5,13 +5,15 @@ import json { Json }
 import server/http { Request, Staff }
 import server/verbs { Verbs }
 import ./access
+import ./blame { Kind }
 import ./paging { Page, Window }
-import ./play { StateId }
+import ./play { Move, StateId }
 import ./players
+import ./reasons { Row }
 import ./shortcuts
 import ./state { database, Name, Revision, RevisionKey }
 import ./state_map { StateMap, Status }
-import ./traffic { StateTraffic }
+import ./traffic { StateTraffic, Tally }
 import ./wrong_turns { WrongTurn }
 
 pub fn add_routes(edit router: http.Router<Text>) {
@@ -21,6 +23,7 @@ pub fn add_routes(edit router: http.Router<Text>) {
     group.read("GET /levels/:level/revisions/:revision/solution", show_solution)
     group.read("GET /levels/:level/revisions/:revision/states", list_states)
     group.read("GET /levels/:level/revisions/:revision/give-ups", list_give_ups)
+    group.read("GET /levels/:level/revisions/:revision/reasons", list_reasons)
     group.read("GET /levels/:level/revisions/:revision/moves", list_moves)
     group.read("GET /levels/:level/revisions/:revision/wrong-turns", list_wrong_turns)
     group.read("GET /levels/:level/revisions/:revision/traps", list_traps)
@@ -154,6 +157,55 @@ fn list_give_ups(
     states = traffic.of_states(map.plays, design.start).filter((_, seen) => seen.gave_up > 0)
     commonest_first = states.entry_list().sorted_by(entry => -entry.value.gave_up)
     window.page(commonest_first, entry => describe_state(map, entry.key, entry.value))
+  })
+}
+
+data Example { attempt: Text, event: Int? }
+Example is Json { writes_null = true }
+
+data ReasonReply {
+  kind: Kind,
+  before: Text?,
+  state: Text,
+  distance: Int?,
+  attempts: Int,
+  gave_up: Int,
+  players: Int,
+  players_lost: Int,
+  examples: List<Example>,
+}
+
+ReasonReply is Json { writes_null = true }
+
+fn describe_reason(map: StateMap, row: Row, traffic_there: Tally) -> ReasonReply {
+  newest = row.give_ups.last_items(3).reversed()
+  ReasonReply {
+    kind: row.reason.kind,
+    before: row.reason.before,
+    state: row.reason.state,
+    distance: map.distance(row.reason.state),
+    attempts: traffic_there.attempts,
+    gave_up: row.give_ups.size,
+    players: row.players,
+    players_lost: row.players_lost,
+    examples: newest.map(it => Example { attempt: map.plays[it.attempt].id, event: it.event }),
+  }
+}
+
+fn list_reasons(
+  caller: Staff<Text>,
+  request: Request,
+  level: Name,
+  revision: Name,
+  window: Window,
+) -> Page<ReasonReply> {
+  read_map(caller, request, (level, revision), (design, map) => {
+    rows = reasons.ranked(map, design.start)
+    (states, moves) = (traffic.of_states(map.plays, design.start), traffic.of_moves(map.plays))
+    window.page(rows, row => describe_reason(map, row, match row.reason.before {
+      some(before) => moves[Move { before, after: row.reason.state }]
+      none => states[row.reason.state].visits
+    }))
   })
 }
 

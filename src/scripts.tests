@@ -24,12 +24,13 @@ fn read_word(word: Str, state: StateId) -> (Event, StateId) {
   }
 }
 
+// Each attempt's id is its script.
 pub fn plays_of(scripts: [Text], player: Str = "ann") -> List<Play> {
   scripts.map(script => {
     events = events_of(script)
     var progress = Progress { state: "s" }
     for event in events { progress.apply("s", event) }
-    Play { player, events, outcome: progress.outcome }
+    Play { id: script, player, events, outcome: progress.outcome }
   })
 }
 

@@ -1,0 +1,39 @@
+// A revision's give-ups, gathered by their reasons.
+import ./blame { Charge, Reason }
+import ./play { Play, StateId }
+import ./players
+import ./state_map { StateMap }
+
+// `attempt` is a position among the map's plays, and `event` is the one that its charge names.
+pub data GiveUp { attempt: Int, event: Int? }
+
+// `give_ups` has the oldest attempt first.
+pub data Row { reason: Reason, give_ups: List<GiveUp>, players: Size, players_lost: Size }
+
+// Lists each reason that anyone gave up for, beginning with the one that the most people did.
+pub fn ranked(map: StateMap, start: StateId) -> List<Row> {
+  lost = players.lost(map.plays)
+  var rows = gather(map, start).map((reason, give_ups) => {
+    people = Set.of(give_ups.map(give_up => map.plays[give_up.attempt].player))
+    Row { reason, give_ups, players: people.size, players_lost: people.count(it => lost.has(it)) }
+  })
+
+  rows.sort_by(row => (-row.players, -row.players_lost, -row.give_ups.size, tie_break(row.reason)))
+  rows
+}
+
+// Reasons of one kind either all have a `before`, or none does.
+fn tie_break(reason: Reason) -> (Str, Str, Str) {
+  (reason.kind.name, reason.state, reason.before else "")
+}
+
+fn gather(map: StateMap, start: StateId) -> Map<Reason, List<GiveUp>> {
+  var groups = Map<Reason, List<GiveUp>>()
+  for attempt, play in map.plays {
+    if play.outcome is not :gave_up { continue }
+    Charge { reason, event } = blame.charge(play.events, start, map)
+    groups.get_or_insert(reason, []).push(GiveUp { attempt, event })
+  }
+
+  groups
+}
