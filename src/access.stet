@@ -111,6 +111,25 @@ pub fn events(state: State, viewer: Viewer, revision: RevisionKey, id: Str) -> L
   found
 }
 
+// Returns the events of each attempt at one revision that has any, by its id. This is one walk,
+// since starting a walk can be slow, and a revision may have hundreds of thousands of attempts.
+fn events_by_attempt(
+  state: State,
+  viewer: Viewer,
+  revision: RevisionKey,
+) -> Map<Text, List<Event>> {
+  proved require viewer.rank >= Role.designer.rank
+
+  var found = Map<Text, List<Event>>()
+  for row in state.batches.all().under(revision) {
+    stored = row.value()
+    batch = viewer.read(stored) else panic("a designer sees every batch")
+    found.get_or_insert(row.key().2, []).extend(batch.events)
+  }
+
+  found
+}
+
 // Whether `event` was accepted for any attempt at this revision, wherever it's filed.
 spec fn was_played(event: Event, state: State, revision: RevisionKey) -> Bool {
   any key: BatchKey {
@@ -159,7 +178,7 @@ fn plays(state: State, viewer: Viewer, revision: RevisionKey, now: Moment) -> Li
   claim has_each_outcome(result, state, revision, now)
 
   attempts = state.attempts.all_with_key(it => it.revision, revision).to_list()
-  var found = List<Play>()
+  var filed = events_by_attempt(state, viewer, revision), found = List<Play>()
   for done, (id, stored) in attempts {
     invariant found.size == done
     invariant every i, play in found {
@@ -172,7 +191,7 @@ fn plays(state: State, viewer: Viewer, revision: RevisionKey, now: Moment) -> Li
     found.push(Play {
       id,
       player: stored.owner,
-      events: events(state, viewer, revision, id),
+      events: filed.swap_remove(id) else [],
       outcome: visible.outcome(now),
     })
   }
