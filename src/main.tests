@@ -790,6 +790,13 @@ test "reports agree with a plain list of the accepted events" (steps: Steps) wit
 
     expect_reports_of(events_of(slots[0].script) + events_of(slots[1].script), boss, r1)
     expect_reports_of(events_of(slots[2].script), boss, r2)
+
+    wait(30m)
+    gave_up = slots[..2].count(attempt => not attempt.script.contains("win"))
+    expect boss.get(r1).int_at("gave_up") == gave_up
+    expect column(boss.get(reasons_path), "gave_up")
+        .sum(count => count.to_int() else panic("a count"))
+      == gave_up
   })
 }
 

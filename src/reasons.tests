@@ -1,4 +1,7 @@
-import ./scripts { plays_of }
+import ./play { Move, Outcome }
+import ./scripts { Action, generated_plays, plays_of }
+import ./traffic
+import ./wrong_turns
 
 fn shown(plays: List<Play>) -> List<Text> {
   ranked(StateMap(plays_of(["a b w win"], "dee") + plays), "s")
@@ -24,4 +27,55 @@ test "ties go by kind, then state, then before, in byte order" {
     "strayed s>é",
     "wandering s>x",
   ]
+}
+
+type Person = ann | bob | cat
+
+test "each row has the give-ups and the people that a plain count finds" (
+  attempts: List<(Person, List<Action>, Outcome)>,
+) {
+  var plays = plays_of(["1 2 3 4 win"], "dee")
+  for (person, actions, outcome) in attempts {
+    plays.push(Play { ..generated_plays([(actions, outcome)])[0], player: person.name, outcome })
+  }
+
+  map = StateMap(plays)
+  rows = ranked(map, "s")
+  for attempt, play in plays {
+    charge = blame.charge(play.events, "s", map)
+    found = rows.flat_map(row => {
+      row.give_ups
+        .filter(it => it.attempt == attempt)
+        .map(it => Charge { reason: row.reason, event: it.event })
+    })
+
+    expect found == if play.outcome is :gave_up { [charge] } else { [] }
+  }
+
+  for row in rows {
+    expect rows.count(other => other.reason == row.reason) == 1
+    expect row.give_ups.map(it => it.attempt).is_sorted()
+    people =
+      Person.all.filter(person => row.give_ups.any(it => plays[it.attempt].player == person.name))
+    winners =
+      people.count(person => plays.any(it => it.player == person.name and it.outcome is :won))
+    expect (row.players, row.players_lost) == (people.size, people.size - winners)
+  }
+}
+
+test "a reason is something that the other reports show, at least as often" (
+  attempts: List<(List<Action>, Outcome)>,
+) {
+  map = StateMap(plays_of(["1 2 3 4 win"]) + generated_plays(attempts))
+  for Row { reason, give_ups, .. } in ranked(map, "s") {
+    made = match reason.before {
+      none => traffic.of_states(map.plays, "s")[reason.state].visits
+      some(before) => {
+        move = Move { before, after: reason.state }
+        (try wrong_turns.commonest(map).first_where(turn => turn.move == move)).made
+      }
+    }
+
+    expect 0 < give_ups.size <= made.attempts
+  }
 }

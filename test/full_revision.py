@@ -1,8 +1,8 @@
 #!/usr/bin/env python3
 """Fills one revision of the built server with the longest state IDs, kills the server, and then
 asks for every report. Then fills another with more ties than the search for shortcuts may settle.
-A third has more long shortcuts than one request has memory for. Each report has to come within
-MAX_SECONDS."""
+A third has more long shortcuts than one request has memory for, and on a fourth everyone gives up
+after a long try in solvable states. Each report has to come within MAX_SECONDS."""
 import http.client
 import json
 import os
@@ -121,6 +121,19 @@ def fan_out(tester):
     return exits
 
 
+def go_round(boss, testers):
+    """Nearly fills r4 with long loops from the start, so that every state is solvable. Returns the
+    attempts, each of which gives up one move from the end of its loop."""
+    send(boss, moves(["s", "goal"]) + [{"type": "win", "state": "goal"}], "r4")
+    attempts = []
+    for number, tester in enumerate(testers):
+        loop = ["s"] + [state(f"loop{number}-{i}") for i in range(EVENTS_EACH - 4)]
+        jump = {"type": "undo", "before": "s", "after": loop[-1]}
+        events = [jump] + moves([loop[-1], "s"]) + moves(loop) + [{"type": "quit"}]
+        attempts.append(send(tester, events, "r4"))
+    return attempts
+
+
 def refusal(token):
     batch = {"offset": 0, "events": [{"type": "restart"}]}
     return call(token, "POST", f"{begin(token)}/events", batch, 409)["error"]
@@ -142,7 +155,7 @@ def report(boss, path, revision="r1"):
 server = start()
 try:
     boss = log_in("boss")
-    for revision in ["r1", "r2", "r3"]:
+    for revision in ["r1", "r2", "r3", "r4"]:
         call(boss, "PUT", f"{REVISIONS}/{revision}", {"start": "s", "intended_moves": 10_000}, 201)
     testers = [new_tester(boss, f"tester{number}") for number in range(TESTERS)]
     for number, tester in enumerate(testers):
@@ -164,6 +177,9 @@ try:
     assert len(report(boss, "/wrong-turns")["items"]) == TESTERS
     assert [item["longest_wander"] for item in report(boss, "/traps")["items"]] == [39_998]
     assert [item["status"] for item in report(boss, "/give-ups")["items"]] == ["unproven"]
+    assert (summary["players"], summary["players_lost"]) == (TESTERS + 1, 0)
+    [row] = report(boss, "/reasons")["items"]
+    assert (row["kind"], row["state"], row["gave_up"]) == ("strayed", state("long0-1"), 1)
     assert len(call(tester, "GET", f"{long_attempt}/events")["events"]) == 40_000
     call(boss, "DELETE", long_attempt, status=204)
 
@@ -181,6 +197,14 @@ try:
         assert page["may_be_incomplete"] is False
         cursor = page["next"]
     assert sorted(listed) == sorted(expected)
+
+    expected = [("on_course", path, EVENTS_EACH - 3) for path in go_round(boss, testers)]
+    listed = [
+        (row["kind"], f"/attempts/{example['attempt']}", example["event"])
+        for row in report(boss, "/reasons", "r4")["items"]
+        for example in row["examples"]
+    ]
+    assert listed == expected
 
     server.terminate()
     assert server.wait(30) == 0, "the server didn't stop cleanly"
