@@ -119,9 +119,26 @@ fn events_by_attempt(
   revision: RevisionKey,
 ) -> Map<Text, List<Event>> {
   proved require viewer.rank >= Role.designer.rank
+  claim every id, listed in result {
+    every event in listed { is_filed(event, state, revision, id) }
+  }
+
+  claim every key: BatchKey {
+    if is_under(key, revision, key.2) and inside(state.batches.row(key)) is some(batch) {
+      result.get(key.2) is some(listed) and every event in batch.events { listed.has(event) }
+    }
+  }
 
   var found = Map<Text, List<Event>>()
   for row in state.batches.all().under(revision) {
+    invariant every key: BatchKey {
+      if is_under(key, revision, key.2)
+          and inside(state.batches.row(key)) is some(done)
+          and not _rest.rows_left().has(key) {
+        found.get(key.2) is some(listed) and every event in done.events { listed.has(event) }
+      }
+    }
+
     stored = row.value()
     batch = viewer.read(stored) else panic("a designer sees every batch")
     found.get_or_insert(row.key().2, []).extend(batch.events)
@@ -139,11 +156,15 @@ spec fn was_played(event: Event, state: State, revision: RevisionKey) -> Bool {
   }
 }
 
-// Whether there's one play for each attempt at this revision, with that attempt's own outcome.
-spec fn has_each_outcome(plays: [Play], state: State, revision: RevisionKey, now: Moment) -> Bool {
+spec fn is_play_of(play: Play, id: Str, stored: Private<Attempt>, now: Moment) -> Bool {
+  play.id == id and play.player == stored.owner and inside(stored)?.outcome(now) == play.outcome
+}
+
+// Whether there's one play for each attempt at this revision, with its id, player and outcome.
+spec fn has_each_attempt(plays: [Play], state: State, revision: RevisionKey, now: Moment) -> Bool {
   attempts = state.attempts.all_with_key(it => it.revision, revision).to_list()
   plays.size == attempts.size
-    and every i, play in plays { inside(attempts[i].1)?.outcome(now) == play.outcome }
+    and every i, play in plays { is_play_of(play, attempts[i].0, attempts[i].1, now) }
 }
 
 // Merges everyone's attempts at one revision. Each report starts from this.
@@ -157,7 +178,7 @@ pub fn map_of(state: State, viewer: Viewer, revision: RevisionKey, now: Moment) 
     }
   }
 
-  claim has_each_outcome(result.plays, state, revision, now)
+  claim has_each_attempt(result.plays, state, revision, now)
 
   StateMap(plays(state, viewer, revision, now))
 }
@@ -175,12 +196,20 @@ fn plays(state: State, viewer: Viewer, revision: RevisionKey, now: Moment) -> Li
     }
   }
 
-  claim has_each_outcome(result, state, revision, now)
+  claim has_each_attempt(result, state, revision, now)
 
   attempts = state.attempts.all_with_key(it => it.revision, revision).to_list()
   var filed = events_by_attempt(state, viewer, revision), found = List<Play>()
   for done, (id, stored) in attempts {
     invariant found.size == done
+    invariant every i, play in found { is_play_of(play, attempts[i].0, attempts[i].1, now) }
+    invariant every i in done..attempts.size {
+      every event: Event {
+        (filed.get(attempts[i].0) is some(listed) and listed.has(event))
+          == is_filed(event, state, revision, attempts[i].0)
+      }
+    }
+
     invariant every i, play in found {
       every event: Event {
         play.events.has(event) == is_filed(event, state, revision, attempts[i].0)
