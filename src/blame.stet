@@ -23,8 +23,22 @@ fn on_move(kind: Kind, move: Move, event: Int) -> Charge {
   Charge { reason: Reason { kind, before: move.before, state: move.after }, event }
 }
 
+// If a move is blamed, it's a wrong turn that was made at the event named, and not as an undo or a
+// restart. Nor is it a step of any shortest solution.
+pub spec fn is_fair(charge: Charge, events: [Event], map: StateMap) -> Bool {
+  before = charge.reason.before else return true
+  move = Move { before, after: charge.reason.state }
+  charge.event is some(at)
+    and events.get(at) == :move(move)
+    and wrong_turns.is_real_wrong_turn(move, map)
+    and not (map.distance(before) is some(whole) and map.distance(move.after) == whole - 1)
+}
+
 // Judges the events of an attempt that was given up.
 pub fn charge(events: [Event], start: StateId, map: StateMap) -> Charge {
+  claim is_fair(result, events, map)
+  claim (result.reason.before is not none) == (result.reason.kind is :strayed | :wandering)
+
   last = events.find_last_where(is_real_move) else return on_state(:never_moved, start, none)
   :move(last_move) = events[last] else panic("a real move is a move")
   first = (events[..last].find_last_where(event => event is :restart) else -1) + 1

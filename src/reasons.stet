@@ -10,8 +10,28 @@ pub data GiveUp { attempt: Int, event: Int? }
 // `give_ups` has the oldest attempt first.
 pub data Row { reason: Reason, give_ups: List<GiveUp>, players: Size, players_lost: Size }
 
+// Whether this attempt gave up, and really made any wrong turn that `reason` blames.
+spec fn belongs(give_up: GiveUp, reason: Reason, map: StateMap) -> Bool {
+  map.plays.get(give_up.attempt) is some(play)
+    and play.outcome is :gave_up
+    and blame.is_fair(Charge { reason, event: give_up.event }, play.events, map)
+}
+
 // Lists each reason that anyone gave up for, beginning with the one that the most people did.
 pub fn ranked(map: StateMap, start: StateId) -> List<Row> {
+  // Each attempt that gave up is in a row, and no other is. They add up, so none is there twice.
+  claim every attempt, play in map.plays {
+    if play.outcome is :gave_up {
+      any row in result { row.give_ups.any(it => it.attempt == attempt) }
+    }
+  }
+
+  claim every row in result {
+    every it in row.give_ups { belongs(it, row.reason, map) }
+  }
+
+  claim result.sum(row => row.give_ups.size) == map.plays.count(play => play.outcome is :gave_up)
+
   lost = players.lost(map.plays)
   var rows = gather(map, start).map((reason, give_ups) => {
     people = Set.of(give_ups.map(give_up => map.plays[give_up.attempt].player))
@@ -28,6 +48,19 @@ fn tie_break(reason: Reason) -> (Str, Str, Str) {
 }
 
 fn gather(map: StateMap, start: StateId) -> Map<Reason, List<GiveUp>> {
+  claim every attempt, play in map.plays {
+    if play.outcome is :gave_up {
+      any _, group in result { group.any(it => it.attempt == attempt) }
+    }
+  }
+
+  claim every reason, group in result {
+    every it in group { belongs(it, reason, map) }
+  }
+
+  claim result.values().sum(group => group.size)
+    == map.plays.count(play => play.outcome is :gave_up)
+
   var groups = Map<Reason, List<GiveUp>>()
   for attempt, play in map.plays {
     if play.outcome is not :gave_up { continue }

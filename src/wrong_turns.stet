@@ -39,9 +39,20 @@ pub fn traps(map: StateMap) -> List<WrongTurn> {
   commonest(map).filter(turn => turn.total_wander > 0).sorted_by(turn => -turn.mean_wander())
 }
 
+// README.md's words for a wrong turn, with NOTES.md's two exceptions.
+pub spec fn is_real_wrong_turn(move: Move, map: StateMap) -> Bool {
+  move.after != move.before
+    and map.distance(move.before) is some(before)
+    and if map.distance(move.after) is some(after) { after >= before and after > 0 } else { true }
+}
+
 // Finds the earliest wrong turn that would still have a player wandering, if they gave up after
 // `events`. Returns its position among those, and the move.
 pub fn first_unescaped(events: [Event], map: StateMap) -> (Int, Move)? {
+  claim if result is some((at, move)) {
+    events.get(at) == :move(move) and is_real_wrong_turn(move, map)
+  }
+
   wanders = wanders_in(events, :gave_up, map)
   earliest = try wanders.last_where(wander => wander.gave_up)
   (earliest.at, earliest.move)
@@ -73,6 +84,10 @@ data Wander { at: Int, move: Move, actions: Size, gave_up: Bool }
 // Lists an attempt's wrong turns from last to first. Wanders overlap, so going backward is what
 // keeps this to one pass: it already knows where each could end.
 fn wanders_in(events: [Event], outcome: Outcome, map: StateMap) -> List<Wander> {
+  claim every wander in result {
+    events.get(wander.at) == :move(wander.move) and is_real_wrong_turn(wander.move, map)
+  }
+
   action_count = events.count(event => event is :move(_) | :undo(_) | :restart)
   var found = List<Wander>(), ahead = Ahead { end: action_count }
   for at, event in reverse events {
