@@ -20,7 +20,8 @@ None.
 8. Whether a move has a shortcut in the list doesn't depend on the order of the attempts.
 9. The first page of shortcuts on a full revision comes in a few seconds, and an ordinary playtest
    doesn't reach the bound on that search.
-10. A report draws on every event of every attempt at its revision, and on no others.
+10. A report draws on every event of every attempt at its revision, and on no others. With `player`,
+    everyone's events still decide the distances, and so what's unproven and what's a wrong turn.
 11. I'm never told that someone gave up because there was no room for their events. From the moment
     that a quota refuses a batch, its attempt is `cut_off`, until new events of it are accepted.
 12. If the last page of shortcuts says that `may_be_incomplete` is false, no move's shortcut was left
@@ -28,10 +29,13 @@ None.
 13. Every attempt is counted in exactly one of `won`, `gave_up`, `playing` and `cut_off`, and it's the
     outcome that the attempt itself shows.
 14. Every attempt that gave up is in exactly one row of the reasons, and no other attempt is. So the
-    rows' `gave_up` add up to the summary's.
+    rows' `gave_up` add up to the summary's. With `player`, that goes for that person's attempts.
 15. A move is blamed for a give-up only if it's a wrong turn that each of the row's attempts really
     made. An undo, a restart or a step of a shortest solution never is.
 16. The first page of reasons on a full revision comes in a few seconds.
+17. With `player`, nobody else's attempt is counted or given as an example.
+18. Over all of a revision's players, their summaries' `attempts`, `won`, `gave_up`, `playing` and
+    `cut_off` add up to the whole revision's.
 
 ## Other rules
 - Wandering is counted in actions and not in seconds, so a tea break or a late upload doesn't make a
@@ -66,3 +70,7 @@ None.
   count among the `players`, and someone who's added again counts as another person.
 - A forgotten password can't be reset. Remove the member, and add them again.
 - Each page of a report is worked out afresh, so rows may shift between pages while people play.
+- With `player`, states, moves and tied rows come in the order that they first appear in that person's
+  attempts, wherever they'd otherwise go by everyone's.
+- A tester who asks `GET /attempts` for someone else's ID gets an empty list, as for an ID that was
+  never anyone's.
