@@ -4,7 +4,8 @@ import ./traffic
 import ./wrong_turns
 
 fn shown(plays: List<Play>) -> List<Text> {
-  ranked(StateMap(plays_of(["a b w win"], "dee") + plays), "s")
+  map = StateMap(plays_of(["a b w win"], "dee") + plays)
+  ranked(map.plays, "s", map)
     .map(row => "{row.reason.kind.name} {row.reason.before else ""}>{row.reason.state}")
 }
 
@@ -29,6 +30,19 @@ test "ties go by kind, then state, then before, in byte order" {
   ]
 }
 
+test "only the given attempts have rows, though another's win decides their reason" {
+  counted = plays_of(["a pit quit"], "ann")
+  map = StateMap(plays_of(["p quit", "a pit quit", "a w win"], "bob") + counted)
+  expect ranked(counted, "s", map) == [
+    Row {
+      reason: Reason { kind: :strayed, before: "a", state: "pit" },
+      give_ups: [GiveUp { attempt: 0, event: 1 }],
+      players: 1,
+      players_lost: 1,
+    },
+  ]
+}
+
 type Person = ann | bob | cat
 
 test "each row has the give-ups and the people that a plain count finds" (
@@ -40,7 +54,7 @@ test "each row has the give-ups and the people that a plain count finds" (
   }
 
   map = StateMap(plays)
-  rows = ranked(map, "s")
+  rows = ranked(map.plays, "s", map)
   for attempt, play in plays {
     charge = blame.charge(play.events, "s", map)
     found = rows.flat_map(row => {
@@ -67,12 +81,12 @@ test "a reason is something that the other reports show, at least as often" (
   attempts: List<(List<Action>, Outcome)>,
 ) {
   map = StateMap(plays_of(["1 2 3 4 win"]) + generated_plays(attempts))
-  for Row { reason, give_ups, .. } in ranked(map, "s") {
+  for Row { reason, give_ups, .. } in ranked(map.plays, "s", map) {
     made = match reason.before {
       none => traffic.of_states(map.plays, "s")[reason.state].visits
       some(before) => {
         move = Move { before, after: reason.state }
-        (try wrong_turns.commonest(map).first_where(turn => turn.move == move)).made
+        (try wrong_turns.commonest(map.plays, map).first_where(turn => turn.move == move)).made
       }
     }
 

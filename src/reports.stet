@@ -200,7 +200,7 @@ fn list_reasons(
   window: Window,
 ) -> Page<ReasonReply> {
   read_map(caller, request, (level, revision), (design, map) => {
-    rows = reasons.ranked(map, design.start)
+    rows = reasons.ranked(map.plays, design.start, map)
     (states, moves) = (traffic.of_states(map.plays, design.start), traffic.of_moves(map.plays))
     window.page(rows, row => describe_reason(map, row, match row.reason.before {
       some(before) => moves[Move { before, after: row.reason.state }]
@@ -260,7 +260,7 @@ fn list_wrong_turns(
   window: Window,
 ) -> Page<TurnReply> {
   read_map(caller, request, (level, revision), (_, map) => {
-    window.page(wrong_turns.commonest(map), turn => describe_turn(map, turn))
+    window.page(wrong_turns.commonest(map.plays, map), turn => describe_turn(map, turn))
   })
 }
 
@@ -272,7 +272,7 @@ fn list_traps(
   window: Window,
 ) -> Page<TurnReply> {
   read_map(caller, request, (level, revision), (_, map) => {
-    window.page(wrong_turns.traps(map), turn => describe_turn(map, turn))
+    window.page(wrong_turns.traps(map.plays, map), turn => describe_turn(map, turn))
   })
 }
 

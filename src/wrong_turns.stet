@@ -3,7 +3,7 @@
 // A player wanders until they restart, come back to the state that they left, or get nearer to a
 // win than the wrong turn put them. They needn't get as near as they were before it. Otherwise,
 // once a shortcut was found, everyone who played the level as intended would seem to be wandering.
-import ./play { Event, Move, Outcome, StateId }
+import ./play { Event, Move, Outcome, Play, StateId }
 import ./state_map { StateMap }
 import ./traffic { Tally }
 
@@ -18,10 +18,11 @@ pub data WrongTurn {
 
 pub fn WrongTurn.mean_wander(self) -> F64 { F64(@total_wander) / F64(@made.times) }
 
-// Lists every wrong turn, beginning with the one that the most attempts made.
-pub fn commonest(map: StateMap) -> List<WrongTurn> {
+// Lists the wrong turns in `plays`, beginning with the one that the most attempts made. `map` says
+// which moves are wrong, and may know ways to win that `plays` never took.
+pub fn commonest(plays: [Play], map: StateMap) -> List<WrongTurn> {
   var turns = Map<Move, WrongTurn>()
-  for attempt, play in map.plays {
+  for attempt, play in plays {
     for wander in reverse wanders_in(play.events, play.outcome, map) {
       edit turn = turns.get_or_insert_by(wander.move, () => WrongTurn { move: wander.move })
       turn.made.add(attempt)
@@ -35,8 +36,8 @@ pub fn commonest(map: StateMap) -> List<WrongTurn> {
 }
 
 // Lists the wrong turns after which anyone wandered, beginning with the longest on average.
-pub fn traps(map: StateMap) -> List<WrongTurn> {
-  commonest(map).filter(turn => turn.total_wander > 0).sorted_by(turn => -turn.mean_wander())
+pub fn traps(plays: [Play], map: StateMap) -> List<WrongTurn> {
+  commonest(plays, map).filter(turn => turn.total_wander > 0).sorted_by(turn => -turn.mean_wander())
 }
 
 // README.md's words for a wrong turn, with NOTES.md's two exceptions.
