@@ -716,6 +716,147 @@ test "examples go by when their attempts began, and count events across batches"
   })
 }
 
+const summary_counts = "attempts won gave_up playing cut_off players players_lost"
+const counted_lists = ["states", "moves", "wrong-turns", "traps", "give-ups", "reasons"]
+
+fn id_of(name: Str) -> Text {
+  people = log_in("boss").get("/members")
+  column(people, "id")[column(people, "name").find(name) else panic("{name} is a member")]
+}
+
+fn counts_in(summary: Reply) -> List<Int> { summary_counts.words().map(it => summary.int_at(it)) }
+
+// Each item on a page, as these fields without quotes.
+fn rows(page: Reply, fields: Str) -> List<Text> {
+  List.filled_by(Size(page.int_at("items.size")), i => {
+    fields.words().map(field => page.json_at("items.{i}.{field}")).join(" ").replace(`"`, "")
+  })
+}
+
+// Has Ann make two attempts at r1 and Bob three, and returns their ids.
+fn play_ann_and_bob(ann: TestClient, bob: TestClient) -> (List<Text>, List<Text>) {
+  anns = ["a pit hole restart quit", usual_win].map(script => played(ann, script))
+  (anns, ["a pit quit", "p q quit", usual_win].map(script => played(bob, script)))
+}
+
+test "a summary counts one player's attempts" with scenarios {
+  with_team((dee, ann, bob, _) => {
+    _ = play_ann_and_bob(ann, bob)
+    expect counts_in(dee.get("{r1}?player={id_of("ann")}")) == [2, 1, 1, 0, 0, 1, 0]
+    expect counts_in(dee.get("{r1}?player={id_of("bob")}")) == [3, 1, 2, 0, 0, 1, 0]
+    expect counts_in(dee.get(r1)) == [5, 2, 3, 0, 0, 2, 0]
+  })
+}
+
+test "one player's graph has only where they went" with scenarios {
+  with_team((dee, ann, bob, _) => {
+    _ = play_ann_and_bob(ann, bob)
+    for_ann = "?player={id_of("ann")}"
+    expect rows(dee.get("{r1}/moves{for_ann}"), "before after attempts times")
+      == ["s a 2 2", "a pit 1 1", "pit hole 1 1", "a b 1 1", "b w 1 1"]
+    expect rows(dee.get("{r1}/states{for_ann}"), "state attempts visits")
+      == ["s 2 3", "a 2 2", "pit 1 1", "hole 1 1", "b 1 1", "w 1 1"]
+    expect rows(dee.get("{r1}/give-ups{for_ann}"), "state gave_up") == ["s 1"]
+  })
+}
+
+test "one player's wrong turns and traps have only their wanders" with scenarios {
+  with_team((dee, ann, bob, _) => {
+    _ = play_ann_and_bob(ann, bob)
+    (for_ann, for_bob) = ("?player={id_of("ann")}", "?player={id_of("bob")}")
+    fields = "before after attempts times mean_wander longest_wander gave_up"
+    expect rows(dee.get("{r1}/wrong-turns{for_ann}"), fields) == ["a pit 1 1 1 1 0"]
+    expect rows(dee.get("{r1}/traps{for_ann}"), fields) == ["a pit 1 1 1 1 0"]
+    expect rows(dee.get("{r1}/wrong-turns{for_bob}"), fields)
+      == ["a pit 1 1 0 0 1", "s p 1 1 1 1 1"]
+    expect rows(dee.get("{r1}/traps{for_bob}"), fields) == ["s p 1 1 1 1 1"]
+  })
+}
+
+test "one player's reasons have only their examples, in pages" with scenarios {
+  with_team((dee, ann, bob, _) => {
+    (anns, bobs) = play_ann_and_bob(ann, bob)
+    (for_ann, for_bob) = ("?player={id_of("ann")}", "?player={id_of("bob")}")
+    expect reason_rows(dee, for_ann) == ["strayed a pit null 1 1 1 0 {anns[0]}@1"]
+
+    first = "strayed s p null 1 1 1 0 {bobs[1]}@0"
+    second = "strayed a pit null 1 1 1 0 {bobs[0]}@1"
+    expect reason_rows(dee, for_bob) == [first, second]
+    expect reason_rows(dee, "{for_bob}&limit=1") == [first]
+    expect dee.get("{reasons_path}{for_bob}&limit=1").json_at("next") == `"1"`
+    expect reason_rows(dee, "{for_bob}&from=1") == [second]
+  })
+}
+
+test "a removed member's reports stay the same" with scenarios {
+  with_team((dee, ann, bob, _) => {
+    _ = play_ann_and_bob(ann, bob)
+    id = id_of("bob")
+    paths = ["{r1}?player={id}"] + counted_lists.map(list => "{r1}/{list}?player={id}")
+    before = paths.map(path => dee.get(path).body)
+    expect dee.delete("/members/{id}").status() == 204
+    expect paths.map(path => dee.get(path).body) == before
+  })
+}
+
+test "a report refuses an empty player, and whatever it refuses without one" with scenarios {
+  with_team((dee, ann, bob, _) => {
+    _ = play_ann_and_bob(ann, bob)
+    for_ann = "?player={id_of("ann")}"
+    for report in [""] + counted_lists.map(list => "/{list}") {
+      expect dee.get("{r1}{report}?player=").status() == 400
+      expect dee.get("/levels/twelve/revisions/r3{report}{for_ann}").status() == 404
+      expect ann.get("{r1}{report}{for_ann}").status() == 403
+      expect anonymous().get("{r1}{report}{for_ann}").status() == 401
+    }
+  })
+}
+
+test "someone with no attempts at a revision has empty reports" with scenarios {
+  with_team((dee, ann, _, cat) => {
+    play(ann, ["p quit"])
+    play(cat, ["q"])
+    play(dee, [usual_win], "r2")
+    expect counts_in(dee.get("{r1}?player={id_of("ann")}")) == [1, 0, 1, 0, 0, 1, 1]
+    expect counts_in(dee.get("{r1}?player={id_of("cat")}")) == [1, 0, 0, 1, 0, 1, 0]
+    expect counts_in(dee.get("{r2}?player={id_of("dee")}")) == [1, 1, 0, 0, 0, 1, 0]
+    for id in [id_of("dee"), "nobody"] {
+      expect counts_in(dee.get("{r1}?player={id}")) == [0, 0, 0, 0, 0, 0, 0]
+      for list in counted_lists {
+        expect dee.get("{r1}/{list}?player={id}").body == `{"items":[],"next":null}`
+      }
+    }
+  })
+}
+
+test "a player who never won is judged by everyone's map" with scenarios {
+  with_team((dee, ann, _, _) => {
+    play(dee, ["a x y x a b w win"])
+    anns = played(ann, "a x y quit")
+    for_ann = "?player={id_of("ann")}"
+    expect dee.get("{r1}{for_ann}").body
+      == `{"start":"s","intended_moves":4,"status":"solvable","shortest_moves":3,`
+        + `"attempts":1,"won":0,"gave_up":1,"playing":0,"cut_off":0,"players":1,"players_lost":1}`
+    expect rows(dee.get("{r1}/states{for_ann}"), "state status distance")
+      == ["s solvable 3", "a solvable 2", "x solvable 3", "y solvable 4"]
+    expect rows(dee.get("{r1}/traps{for_ann}"), "before after after_status longest_wander")
+      == ["a x solvable 1"]
+    expect reason_rows(dee, for_ann) == ["wandering a x 3 1 1 1 1 {anns}@1"]
+  })
+}
+
+test "the solution and the shortcuts ignore a player, even an empty one" with scenarios {
+  with_team((dee, ann, bob, _) => {
+    play(ann, ["p quit"])
+    play(bob, [usual_win])
+    for path in ["{r1}/solution", "{r1}/shortcuts"] {
+      for id in [id_of("ann"), "nobody", ""] {
+        expect dee.get("{path}?player={id}").body == dee.get(path).body
+      }
+    }
+  })
+}
+
 // Each slot has one attempt at a time. The first two are at r1, and the third is at r2.
 type Slot = Int where 0 <= it <= 2
 type Word = a | b | c | undo | restart | win

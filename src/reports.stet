@@ -7,7 +7,8 @@ import server/verbs { Verbs }
 import ./access
 import ./blame { Kind }
 import ./paging { Page, Window }
-import ./play { Move, StateId }
+import ./play { Move, Play, StateId }
+import ./player_filter { Whose }
 import ./players
 import ./reasons { Row }
 import ./shortcuts
@@ -45,6 +46,21 @@ fn read_map<T: Copy + Owned>(
   })
 }
 
+// The same, for a report that counts attempts. It's also given the ones to count. The map stays
+// everyone's, or a state that only someone else has won from would be called unproven.
+fn read_plays<T: Copy + Owned>(
+  caller: Staff<Text>,
+  request: Request,
+  key: RevisionKey,
+  whose: Whose,
+  report: pure fn(Revision, [Play], StateMap) -> T fails error.Error,
+) -> T {
+  read_map(caller, request, key, (design, map) => match whose.player {
+    some(player) => report(design, player_filter.plays_by(player, map.plays), map)
+    none => report(design, map.plays, map)
+  })
+}
+
 data Summary {
   start: Text,
   intended_moves: Int,
@@ -61,11 +77,17 @@ data Summary {
 
 Summary is Json { writes_null = true }
 
-fn show_summary(caller: Staff<Text>, request: Request, level: Name, revision: Name) -> Summary {
-  read_map(caller, request, (level, revision), summarize)
+fn show_summary(
+  caller: Staff<Text>,
+  request: Request,
+  level: Name,
+  revision: Name,
+  whose: Whose,
+) -> Summary {
+  read_plays(caller, request, (level, revision), whose, summarize)
 }
 
-fn summarize(design: Revision, map: StateMap) -> Summary {
+fn summarize(design: Revision, plays: [Play], map: StateMap) -> Summary {
   claim result.won + result.gave_up + result.playing + result.cut_off == result.attempts
 
   Summary {
@@ -73,13 +95,13 @@ fn summarize(design: Revision, map: StateMap) -> Summary {
     intended_moves: design.intended_moves,
     status: map.status(design.start),
     shortest_moves: map.distance(design.start),
-    attempts: map.plays.size,
-    won: map.plays.count(play => play.outcome is :won),
-    gave_up: map.plays.count(play => play.outcome is :gave_up),
-    playing: map.plays.count(play => play.outcome is :playing),
-    cut_off: map.plays.count(play => play.outcome is :cut_off),
-    players: players.everyone(map.plays).size,
-    players_lost: players.lost(map.plays).size,
+    attempts: plays.size,
+    won: plays.count(play => play.outcome is :won),
+    gave_up: plays.count(play => play.outcome is :gave_up),
+    playing: plays.count(play => play.outcome is :playing),
+    cut_off: plays.count(play => play.outcome is :cut_off),
+    players: players.everyone(plays).size,
+    players_lost: players.lost(plays).size,
   }
 }
 
@@ -138,10 +160,11 @@ fn list_states(
   request: Request,
   level: Name,
   revision: Name,
+  whose: Whose,
   window: Window,
 ) -> Page<StateReply> {
-  read_map(caller, request, (level, revision), (design, map) => {
-    states = traffic.of_states(map.plays, design.start).entry_list()
+  read_plays(caller, request, (level, revision), whose, (design, plays, map) => {
+    states = traffic.of_states(plays, design.start).entry_list()
     window.page(states, entry => describe_state(map, entry.key, entry.value))
   })
 }
@@ -151,10 +174,11 @@ fn list_give_ups(
   request: Request,
   level: Name,
   revision: Name,
+  whose: Whose,
   window: Window,
 ) -> Page<StateReply> {
-  read_map(caller, request, (level, revision), (design, map) => {
-    states = traffic.of_states(map.plays, design.start).filter((_, seen) => seen.gave_up > 0)
+  read_plays(caller, request, (level, revision), whose, (design, plays, map) => {
+    states = traffic.of_states(plays, design.start).filter((_, seen) => seen.gave_up > 0)
     commonest_first = states.entry_list().sorted_by(entry => -entry.value.gave_up)
     window.page(commonest_first, entry => describe_state(map, entry.key, entry.value))
   })
@@ -177,7 +201,7 @@ data ReasonReply {
 
 ReasonReply is Json { writes_null = true }
 
-fn describe_reason(map: StateMap, row: Row, traffic_there: Tally) -> ReasonReply {
+fn describe_reason(plays: [Play], map: StateMap, row: Row, traffic_there: Tally) -> ReasonReply {
   newest = row.give_ups.last_items(3).reversed()
   ReasonReply {
     kind: row.reason.kind,
@@ -188,7 +212,7 @@ fn describe_reason(map: StateMap, row: Row, traffic_there: Tally) -> ReasonReply
     gave_up: row.give_ups.size,
     players: row.players,
     players_lost: row.players_lost,
-    examples: newest.map(it => Example { attempt: map.plays[it.attempt].id, event: it.event }),
+    examples: newest.map(it => Example { attempt: plays[it.attempt].id, event: it.event }),
   }
 }
 
@@ -197,12 +221,13 @@ fn list_reasons(
   request: Request,
   level: Name,
   revision: Name,
+  whose: Whose,
   window: Window,
 ) -> Page<ReasonReply> {
-  read_map(caller, request, (level, revision), (design, map) => {
-    rows = reasons.ranked(map.plays, design.start, map)
-    (states, moves) = (traffic.of_states(map.plays, design.start), traffic.of_moves(map.plays))
-    window.page(rows, row => describe_reason(map, row, match row.reason.before {
+  read_plays(caller, request, (level, revision), whose, (design, plays, map) => {
+    rows = reasons.ranked(plays, design.start, map)
+    (states, moves) = (traffic.of_states(plays, design.start), traffic.of_moves(plays))
+    window.page(rows, row => describe_reason(plays, map, row, match row.reason.before {
       some(before) => moves[Move { before, after: row.reason.state }]
       none => states[row.reason.state].visits
     }))
@@ -216,10 +241,11 @@ fn list_moves(
   request: Request,
   level: Name,
   revision: Name,
+  whose: Whose,
   window: Window,
 ) -> Page<MoveReply> {
-  read_map(caller, request, (level, revision), (_, map) => {
-    window.page(traffic.of_moves(map.plays).entry_list(), entry => MoveReply {
+  read_plays(caller, request, (level, revision), whose, (_, plays, _) => {
+    window.page(traffic.of_moves(plays).entry_list(), entry => MoveReply {
       before: entry.key.before,
       after: entry.key.after,
       attempts: entry.value.attempts,
@@ -257,10 +283,11 @@ fn list_wrong_turns(
   request: Request,
   level: Name,
   revision: Name,
+  whose: Whose,
   window: Window,
 ) -> Page<TurnReply> {
-  read_map(caller, request, (level, revision), (_, map) => {
-    window.page(wrong_turns.commonest(map.plays, map), turn => describe_turn(map, turn))
+  read_plays(caller, request, (level, revision), whose, (_, plays, map) => {
+    window.page(wrong_turns.commonest(plays, map), turn => describe_turn(map, turn))
   })
 }
 
@@ -269,10 +296,11 @@ fn list_traps(
   request: Request,
   level: Name,
   revision: Name,
+  whose: Whose,
   window: Window,
 ) -> Page<TurnReply> {
-  read_map(caller, request, (level, revision), (_, map) => {
-    window.page(wrong_turns.traps(map.plays, map), turn => describe_turn(map, turn))
+  read_plays(caller, request, (level, revision), whose, (_, plays, map) => {
+    window.page(wrong_turns.traps(plays, map), turn => describe_turn(map, turn))
   })
 }
 
