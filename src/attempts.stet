@@ -9,6 +9,7 @@ import server/verbs { Verbs }
 import ./access { Viewer }
 import ./paging { Page, Wanted }
 import ./play { Event, Outcome, Progress, StateId }
+import ./player_filter { Whose }
 import ./state { Attempt, Batch, BatchKey, database, inside, Name, RevisionKey, State }
 
 pub fn add_routes(edit router: http.Router<Text>) {
@@ -73,19 +74,30 @@ fn list(
   caller: SignedIn<Text>,
   request: Request,
   filter: Filter,
+  whose: Whose,
   wanted: Wanted,
 ) -> Page<AttemptReply> {
   now = Clock.now()
   database.read(request, state => {
     viewer = access.viewer_for(caller)
-    page = match viewer.only_player() {
+
+    // A tester's own attempts are the only ones walked for them, whoever they ask about.
+    page = match viewer.only_player() else whose.player {
       some(player) => state.attempts
         .all_with_key(it => it.player, player)
         .reversed()
-        .page(wanted.from, wanted.limit, (id, row) => list_item(viewer, filter, id, row, now))
+        .page(
+          wanted.from,
+          wanted.limit,
+          (id, row) => list_item(viewer, filter, whose, id, row, now),
+        )
       none => state.attempts.all()
         .reversed()
-        .page(wanted.from, wanted.limit, (id, row) => list_item(viewer, filter, id, row, now))
+        .page(
+          wanted.from,
+          wanted.limit,
+          (id, row) => list_item(viewer, filter, whose, id, row, now),
+        )
     }
 
     Page { items: page.items, next: page.next }
@@ -95,10 +107,12 @@ fn list(
 fn list_item(
   viewer: Viewer,
   filter: Filter,
+  whose: Whose,
   id: Str,
   stored: Private<Attempt>,
   now: Moment,
 ) -> AttemptReply? {
+  if not whose.includes(stored.owner) { return none }
   attempt = try viewer.read(stored)
   if filter.keeps(attempt) { describe(id, stored.owner, attempt, now) } else { none }
 }

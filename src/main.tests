@@ -788,14 +788,16 @@ test "one player's reasons have only their examples, in pages" with scenarios {
   })
 }
 
-test "a removed member's reports stay the same" with scenarios {
+test "a removed member's reports and attempts stay the same" with scenarios {
   with_team((dee, ann, bob, _) => {
     _ = play_ann_and_bob(ann, bob)
     id = id_of("bob")
-    paths = ["{r1}?player={id}"] + counted_lists.map(list => "{r1}/{list}?player={id}")
-    before = paths.map(path => dee.get(path).body)
+    paths = [r1, "/attempts"] + counted_lists.map(list => "{r1}/{list}")
+    queries = ["?player={id}", "?player={id}&limit=1", "?player={id}&level=one"]
+    urls = paths.flat_map(path => queries.map(query => path + query))
+    before = urls.map(url => dee.get(url).body)
     expect dee.delete("/members/{id}").status() == 204
-    expect paths.map(path => dee.get(path).body) == before
+    expect urls.map(url => dee.get(url).body) == before
   })
 }
 
@@ -853,6 +855,47 @@ test "the solution and the shortcuts ignore a player, even an empty one" with sc
       for id in [id_of("ann"), "nobody", ""] {
         expect dee.get("{path}?player={id}").body == dee.get(path).body
       }
+    }
+  })
+}
+
+test "one player's attempts are listed newest first, by level and revision, in pages"
+    with scenarios {
+  with_team((dee, ann, bob, _) => {
+    (_, bobs) = play_ann_and_bob(ann, bob)
+    for_bob = "/attempts?player={id_of("bob")}"
+    expect column(dee.get(for_bob), "id") == bobs.reversed()
+    expect dee.put("/levels/one/revisions/r1", four_moves).status() == 201
+    for path in ["{for_bob}&level=one", "/attempts?player=nobody"] {
+      expect dee.get(path).body == `{"items":[],"next":null}`
+    }
+
+    for player in [bob, ann] { play(player, ["quit"], "r2") }
+    expect column(dee.get("{for_bob}&revision=r2"), "player") == [id_of("bob")]
+    paged = "{for_bob}&level=twelve&revision=r1&limit=2"
+    first = dee.get(paged)
+    second = dee.get("{paged}&from={first.text_at("next")}")
+    expect column(first, "id") == [bobs[2], bobs[1]] and column(second, "id") == [bobs[0]]
+    expect second.json_at("next") == "null"
+  })
+}
+
+test "the list of attempts refuses an empty player, though not an empty level" with scenarios {
+  with_team((dee, ann, _, _) => {
+    play(ann, [usual_win])
+    for viewer in [dee, ann] {
+      expect viewer.get("/attempts?player=").status() == 400
+      expect viewer.get("/attempts?level=&revision=").int_at("items.size") == 1
+    }
+  })
+}
+
+test "a tester may ask for their own attempts, and gets none for anyone else" with scenarios {
+  with_team((_, ann, bob, _) => {
+    (anns, _) = play_ann_and_bob(ann, bob)
+    expect column(ann.get("/attempts?player={id_of("ann")}"), "id") == anns.reversed()
+    for id in [id_of("bob"), "nobody"] {
+      expect ann.get("/attempts?player={id}&limit=1").body == `{"items":[],"next":null}`
     }
   })
 }
@@ -992,6 +1035,7 @@ test "no other tester can tell that Ann has played" with scenarios {
       outsiders: [bo, anonymous()],
       () => ann.post("/attempts", `{"level":"twelve","revision":"r1"}`),
     )
+    worlds.also_get(["/attempts?player={id_of("ann")}&limit=3"])
   })
 }
 

@@ -9,6 +9,8 @@ pub type PlayerId = Text where not it.is_empty(), "can't be empty"
 pub data Whose { player: PlayerId? }
 pub Whose is http.Query { null_is_none = false }
 
+pub fn Whose.includes(self, player: Str) -> Bool { @player is none or @player == player }
+
 // Returns one person's attempts, in the order that they were in.
 pub fn plays_by(player: Str, plays: [Play]) -> List<Play> {
   plays.filter(play => play.player == player)
