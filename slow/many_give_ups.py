@@ -1,6 +1,7 @@
 #!/usr/bin/env python3
 """Nearly fills one revision with the most rows of reasons that quits can make: each attempt is one
-move to a new state of the longest size, and a quit. The first page has to come within MAX_SECONDS.
+move to a new state of the longest size, and a quit. The first page has to come within MAX_SECONDS,
+and so does each report on one tester.
 
 It takes over a minute, so the gate doesn't run it. Run `stet build && slow/many_give_ups.py`."""
 import http.client
@@ -52,6 +53,27 @@ def give_up_often(name):
         tester.play([move("s", f"{name}-{number}"), {"type": "quit"}])
 
 
+def timed(client, path):
+    began = time.monotonic()
+    reply = client.call("GET", path)
+    seconds = time.monotonic() - began
+    print(f"{path}: {seconds:.1f} s")
+    assert seconds <= MAX_SECONDS
+    return reply
+
+
+def check_one_tester(boss):
+    [member] = [it for it in boss.call("GET", "/members")["items"] if it["name"] == "tester0"]
+    query = f"?player={member['id']}"
+    assert timed(boss, f"{REVISION}{query}")["gave_up"] == ATTEMPTS_EACH
+    assert timed(boss, f"{REVISION}/traps{query}")["items"] == []
+    for name in ["states", "moves", "wrong-turns", "give-ups", "reasons"]:
+        rows = timed(boss, f"{REVISION}/{name}{query}&from=10000&limit=10000")["items"]
+        assert len(rows) == ATTEMPTS_EACH - 10_000 + (1 if name == "states" else 0)
+    attempts = timed(boss, f"/attempts{query}&limit=10000")["items"]
+    assert {attempt["player"] for attempt in attempts} == {member["id"]}
+
+
 def check():
     boss = Client("boss")
     boss.call("PUT", REVISION, {"start": state("s"), "intended_moves": 1})
@@ -65,16 +87,12 @@ def check():
     boss = Client("boss")
     boss.play([move("s", "s")] * 3_000 + [{"type": "win", "state": state("s")}])
 
-    began = time.monotonic()
-    rows = boss.call("GET", f"{REVISION}/reasons?limit=10000")["items"]
-    seconds = time.monotonic() - began
-    print(f"reasons: {seconds:.1f} s")
-    assert seconds <= MAX_SECONDS
-
+    rows = timed(boss, f"{REVISION}/reasons?limit=10000")["items"]
     pits = sorted(state(f"{name}-{number}") for name in names for number in range(ATTEMPTS_EACH))
     assert [(row["kind"], row["state"]) for row in rows] == [("strayed", p) for p in pits[:10_000]]
     summary = boss.call("GET", REVISION)
     assert (summary["gave_up"], summary["players_lost"]) == (len(pits), TESTERS)
+    check_one_tester(boss)
 
 
 if __name__ == "__main__":

@@ -6,7 +6,7 @@ import server/request_search
 import server/scenarios { Reply, TestClient, anonymous, as_user, kill, start, wait }
 import server/two_worlds
 import ./play { Event, Move, Outcome }
-import ./scripts { ending_of, events_of }
+import ./scripts { Action, ending_of, events_of, generated_plays }
 
 const r1 = "/levels/twelve/revisions/r1"
 const r2 = "/levels/twelve/revisions/r2"
@@ -319,10 +319,12 @@ fn expect_outcomes(player: TestClient, boss: TestClient, outcomes: [Outcome]) {
     expect column(listed, "id").map(id => viewer.get("/attempts/{id}").text_at("outcome")) == names
   }
 
-  summary = boss.get(r1)
-  expect summary.int_at("attempts") == outcomes.size
-  for counted in Outcome.all {
-    expect summary.int_at(counted.name) == outcomes.count(outcome => outcome == counted)
+  id = player.get("/attempts").text_at("items.0.player")
+  for summary in [boss.get(r1), boss.get("{r1}?player={id}")] {
+    expect summary.int_at("attempts") == outcomes.size
+    for counted in Outcome.all {
+      expect summary.int_at(counted.name) == outcomes.count(outcome => outcome == counted)
+    }
   }
 }
 
@@ -897,6 +899,80 @@ test "a tester may ask for their own attempts, and gets none for anyone else" wi
     for id in [id_of("bob"), "nobody"] {
       expect ann.get("/attempts?player={id}&limit=1").body == `{"items":[],"next":null}`
     }
+  })
+}
+
+// Three people's attempts, each of which says whose it is.
+type Seat = Int where 0 <= it <= 2
+type Actions = List<Action> where it.size <= 8
+type Playtest = List<(Seat, Actions, Outcome)> where it.size <= 8
+
+// Plays those at r1, after a first win by the admin. Gives the scenario a designer, the three
+// people, and the ids of all four players.
+fn with_playtest(playtest: Playtest, scenario: fn(TestClient, [TestClient], [Text])) {
+  with_team((dee, ann, bob, _) => {
+    play(log_in("boss"), ["1 2 3 4 win"])
+    people = [ann, bob, dee]
+    for (seat, actions, outcome) in playtest { play_generated(people[seat], actions, outcome) }
+    scenario(dee, people, ["ann", "bob", "dee", "boss"].map(name => id_of(name)))
+  })
+}
+
+fn play_generated(player: TestClient, actions: Actions, outcome: Outcome) {
+  (attempt, events) = (begin(player), generated_plays([(actions, outcome)])[0].events)
+  if events.is_empty() { return }
+  batch = json.object().put("offset", 0).put("events", events).finish()
+  expect player.post("{attempt}/events", batch).status() == 200
+}
+
+// Adds up one count over several pages, for each row that `key_fields` tell apart.
+fn totals(pages: [Reply], key_fields: Str, count: Str) -> Map<Text, Int> {
+  var sums = Map<Text, Int>()
+  for page in pages {
+    for i, key in rows(page, key_fields) {
+      sums.get_or_insert(key, 0) += page.int_at("items.{i}.{count}")
+    }
+  }
+
+  sums
+}
+
+test "the players' reports add up to the whole revision's" (playtest: Playtest) with scenarios {
+  set_time_limit(5m)
+  with_playtest(playtest, (dee, _, ids) => {
+    (whole, parts) = (dee.get(r1), ids.map(id => dee.get("{r1}?player={id}")))
+    for count in summary_counts.words() {
+      expect parts.sum(part => part.int_at(count)) == whole.int_at(count)
+    }
+
+    // The other lists and counts leave out someone who went there, but didn't give up or wander.
+    for (list, key_fields, counts) in [
+      ("states", "state status distance", "attempts visits undos restarts wins gave_up"),
+      ("moves", "before after", "attempts times"),
+      ("wrong-turns", "before after after_status", "attempts times gave_up"),
+      ("give-ups", "state status distance", "gave_up"),
+      ("reasons", "kind before state distance", "gave_up players players_lost"),
+    ] {
+      (everyones, pages) =
+        (dee.get("{r1}/{list}"), ids.map(id => dee.get("{r1}/{list}?player={id}")))
+      for count in counts.words() {
+        expect totals(pages, key_fields, count) == totals([everyones], key_fields, count)
+      }
+    }
+  })
+}
+
+test "Bob can play every attempt again, and nothing changes for Ann" (playtest: Playtest)
+    with scenarios {
+  set_time_limit(5m)
+  with_playtest(playtest, (dee, people, ids) => {
+    paths = [r1, "/attempts"] + counted_lists.map(list => "{r1}/{list}")
+    before = paths.map(path => dee.get("{path}?player={ids[0]}").body)
+
+    // Ann's own scripts are among them, so that he has a part in each of her rows.
+    for (_, actions, outcome) in playtest { play_generated(people[1], actions, outcome) }
+    expect paths.map(path => dee.get("{path}?player={ids[0]}").body) == before
+    expect dee.get("{r1}?player={ids[0]}").int_at("attempts") == playtest.count(it => it.0 == 0)
   })
 }
 

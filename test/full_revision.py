@@ -139,6 +139,18 @@ def refusal(token):
     return call(token, "POST", f"{begin(token)}/events", batch, 409)["error"]
 
 
+def check_first_tester(boss):
+    """They've a whole quota of events on r1, and are the only one who gave up there."""
+    [member] = [it for it in call(boss, "GET", "/members")["items"] if it["name"] == "tester0"]
+    query = f"?player={member['id']}"
+    assert [it["longest_wander"] for it in report(boss, f"/traps{query}")["items"]] == [39_998]
+    assert [it["gave_up"] for it in report(boss, f"/reasons{query}")["items"]] == [1]
+    assert len(call(boss, "GET", f"/attempts{query}")["items"]) == 2
+
+    # This is about the longest ID that fits in a request.
+    assert call(boss, "GET", "/attempts?player=" + "x" * 32_000) == {"items": [], "next": None}
+
+
 def report(boss, path, revision="r1"):
     """Nothing is cached, so another try is only quicker if the machine was busy."""
     name = f"{revision} {path or 'summary'}"
@@ -180,6 +192,7 @@ try:
     assert (summary["players"], summary["players_lost"]) == (TESTERS + 1, 0)
     [row] = report(boss, "/reasons")["items"]
     assert (row["kind"], row["state"], row["gave_up"]) == ("strayed", state("long0-1"), 1)
+    check_first_tester(boss)
     assert len(call(tester, "GET", f"{long_attempt}/events")["events"]) == 40_000
     call(boss, "DELETE", long_attempt, status=204)
 
