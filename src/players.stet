@@ -6,6 +6,8 @@ pub fn everyone(plays: [Play]) -> Set<Text> {
     result.has(player) == plays.any(play => play.player == player)
   }
 
+  claim every play in plays { result.has(play.player) }
+
   var found = Set<Text>()
   for play in plays { found.add(play.player) }
   found

@@ -90,6 +90,13 @@ fn show_summary(
 fn summarize(design: Revision, plays: [Play], map: StateMap) -> Summary {
   claim result.won + result.gave_up + result.playing + result.cut_off == result.attempts
 
+  // With these, player_filter.players_add_up shows that the players' summaries add up to the whole.
+  claim result.attempts == plays.size
+  claim result.won == plays.count(play => play.outcome == :won)
+  claim result.gave_up == plays.count(play => play.outcome == :gave_up)
+  claim result.playing == plays.count(play => play.outcome == :playing)
+  claim result.cut_off == plays.count(play => play.outcome == :cut_off)
+
   Summary {
     start: design.start,
     intended_moves: design.intended_moves,
