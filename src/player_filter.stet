@@ -32,19 +32,12 @@ pub proof fn players_add_up(plays: [Play], outcome: Outcome) {
     == plays.count(play => play.outcome == outcome)
 
   people = players.everyone(plays).keys()
-  prove every play in plays { players.everyone(plays).has(play.player) }
-  prove every play in plays { people.has(play.player) }
   prove every player in people {
     identical(plays_by(player, plays), plays.filter(play => play.player == player))
   }
 
   counts_add_up(people, plays, _ => true)
   prove plays.count(_ => true) == plays.size
-  sum_same(
-    people,
-    player => plays_by(player, plays).size,
-    player => plays.filter(play => play.player == player).count(_ => true),
-  )
   counts_add_up(people, plays, play => play.outcome == outcome)
 }
 
