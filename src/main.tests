@@ -497,6 +497,52 @@ test "a shortcut that ties with a detour has its place in the pages" with scenar
   })
 }
 
+const ten_moves = `{"start":"s","intended_moves":10}`
+const three_ways: List<Text> = ["[s,w]", "[s,b,c,d,w]", "[s,a,b,c,d,w]"]
+
+test "a tester's own short win is a shortcut, though no move's shortest way takes it"
+    with scenarios {
+  scripts: List<Text> = ["b s w win", "a b c d w win"]
+  in_order = each(scripts, scripts.reversed())
+  with_team((dee, ann, bob, _) => {
+    expect dee.put(r1, ten_moves).status() == 200
+    play(ann, in_order[..1])
+    play(bob, in_order[1..])
+
+    (whole, first) = (dee.get("{r1}/shortcuts"), dee.get("{r1}/shortcuts?limit=2"))
+    expect rows(whole, "path") == three_ways and rows(first, "path") == three_ways[..2]
+    expect [whole, first].all(page => page.json_at("may_be_incomplete") == "false")
+    expect dee.get("{r1}/shortcuts?limit=2&from={first.text_at("next")}").body
+      == `{"items":[{"moves":5,"moves_saved":5,"path":["s","a","b","c","d","w"]}],`
+        + `"next":null,"may_be_incomplete":false}`
+
+    expect dee.put(r1, `{"start":"s","intended_moves":5}`).status() == 200
+    expect rows(dee.get("{r1}/shortcuts"), "path") == three_ways[..2]
+  })
+}
+
+test "a win is listed once, without its restarts, undos and loops" with scenarios {
+  with_team((dee, ann, bob, _) => {
+    expect dee.put(r1, ten_moves).status() == 200
+    play(ann, ["b s w win"])
+    play(bob, ["p restart a q undo:a b c b c d w win"])
+    expect rows(dee.get("{r1}/shortcuts"), "path") == three_ways
+    play(dee, ["a b c d w win"])
+    expect rows(dee.get("{r1}/shortcuts"), "path") == three_ways
+  })
+}
+
+test "a win is no shortcut if only an undo ever made one of its steps" with scenarios {
+  with_team((dee, ann, bob, _) => {
+    expect dee.put(r1, ten_moves).status() == 200
+    play(ann, ["b s w win"])
+    play(bob, ["a undo:z b c d w win"])
+    expect rows(dee.get("{r1}/shortcuts"), "path") == three_ways[..2]
+    play(ann, ["a z quit"])
+    expect rows(dee.get("{r1}/shortcuts"), "path") == three_ways[..2] + ["[s,a,z,b,c,d,w]"]
+  })
+}
+
 // Has r1 won in 1 move and in 900, where 1,000 are intended. Three testers also make every move in
 // a square dead-end room.
 fn play_beside_a_room(boss: TestClient, side: Size) {
