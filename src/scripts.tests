@@ -34,6 +34,24 @@ pub fn plays_of(scripts: [Text], player: Str = "ann") -> List<Play> {
   })
 }
 
+// An attempt's line after these events, by README.md's words.
+pub fn plain_line(events: [Event]) -> List<StateId> {
+  var line: List<StateId> = ["s"]
+  for event in events {
+    match event {
+      :move(move) => line.push(move.after)
+      :undo(undo) => match line.find_last_where(state => state == undo.after) {
+        some(place) => line.truncate(place + 1)
+        none => line.push(undo.after)
+      }
+      :restart => line = ["s"]
+      :win(_) | :quit => {}
+    }
+  }
+
+  line
+}
+
 // There are few states, so that generated attempts often cross. Place 0 is the start.
 pub type Place = Int where 0 <= it <= 6
 pub type Action = go(Place) | go_twice(Place, Place) | undo_to(Place) | restart

@@ -1,6 +1,6 @@
 import random
 import ./play { Outcome, Play, Win }
-import ./scripts { Action, generated_plays, plays_of, road_scripts }
+import ./scripts { Action, generated_plays, plain_line, plays_of, road_scripts }
 
 fn shortcuts_in(scripts: [Text], intended: Int, skip: Size = 0, count: Size = 100) -> List<Text> {
   find(StateMap(plays_of(scripts)), "s", intended, skip, count).paths.map(path => path.join(" "))
@@ -129,10 +129,28 @@ fn moves_along(path: [StateId]) -> List<Move> {
   List.filled_by(Size(path.size - 1), i => Move { before: path[i], after: path[i + 1] })
 }
 
+// Each won attempt's line without its loops, where every step that's left is a recorded move.
+fn plain_wins(plays: [Play]) -> List<List<StateId>> {
+  var found = List<List<StateId>>()
+  for play in plays.filter(play => play.outcome is :won) {
+    var path = List<StateId>()
+    for state in plain_line(play.events) {
+      if path.find(state) is some(place) { path.truncate(place) }
+      path.push(state)
+    }
+
+    if moves_along(path).all(move => plays.any(it => it.events.has(:move(move)))) {
+      found.push(path)
+    }
+  }
+
+  found
+}
+
 // Compares the list with README.md's definition, for each intended length up to `longest`.
 fn expect_the_defined_shortcuts(plays: List<Play>, longest: Int) {
   map = StateMap(plays)
-  solutions = all_solutions(plays, ["s"])
+  (solutions, wins) = (all_solutions(plays, ["s"]), plain_wins(plays))
   fewest = Map.of(map.moves.keys(), move => (move, fewest_moves_with(move, plays)))
 
   // For each move, those of the shortest solutions through it that repeat no state.
@@ -158,8 +176,11 @@ fn expect_the_defined_shortcuts(plays: List<Play>, longest: Int) {
       expect tied.any(path => found.has(path)) == (tied[0].size - 1 < intended)
     }
 
-    // Nothing else is listed, but for a win that takes no moves.
-    expect found.all(path => path.size == 1 or choices.any((_, tied) => tied.has(path)))
+    // Nor is anyone's own win.
+    for path in wins { expect found.has(path) == (path.size - 1 < intended) }
+
+    // Nothing else is listed.
+    expect found.all(path => wins.has(path) or choices.any((_, tied) => tied.has(path)))
     expect find(map, "s", intended, 0, 3).paths + find(map, "s", intended, 3, 1_000).paths == found
   }
 }
@@ -223,6 +244,18 @@ fn expect_no_silent_loss(scripts: [Text], count: Size, budget: Size) {
 test "wherever the search stops, a page that gives no warning has lost nothing" (seed: u64) {
   var rng = random.new(seed)
   expect_no_silent_loss(tangled_scripts(edit rng), 1 + rng.below(5), rng.below(6))
+}
+
+test "wherever the search stops, the pages have everyone's own win, once and in order" (seed: u64) {
+  var rng = random.new(seed)
+  map = StateMap(plays_of(tangled_scripts(edit rng)))
+  (count, budget) = (1 + rng.below(5), rng.below(6))
+  whole = find(map, "s", 1_000, 0, 1_000, budget).paths
+  for path in plain_wins(map.plays) { expect whole.count(listed => listed == path) == 1 }
+  expect whole.map(path => path.size).is_sorted()
+  for skip in 0..=whole.size {
+    expect find(map, "s", 1_000, skip, count, budget).paths == whole[skip..].first_items(count)
+  }
 }
 
 // The road with one door, and a bypass that's just as long. The move from "u" to "v" has a shortcut
