@@ -36,13 +36,15 @@ None.
 17. With `player`, nobody else's attempt is counted or given as an example.
 18. Over all of a revision's players, their summaries' `attempts`, `won`, `gave_up`, `playing` and
     `cut_off` add up to the whole revision's.
+19. If somebody's winning line, without its loops, is a solution shorter than I intended, it's among
+    the shortcuts. The search's bound never drops it.
 
 ## Other rules
 - Wandering is counted in actions and not in seconds, so a tea break or a late upload doesn't make a
   trap.
 - Someone has given up after a `quit`, or after 30 minutes without an event unless they're cut off.
-- The list of shortcuts has a shortest solution through each recorded move. It doesn't have every path
-  that's shorter than intended, since there can be exponentially many.
+- The list of shortcuts has a shortest solution through each recorded move, and each short win. It
+  doesn't have every path that's shorter than intended, since there can be exponentially many.
 - A server belongs to one studio, which makes every account, so that strangers can't spoil its maps.
 - A designer chooses a tester's first password.
 - A revision's limit on events is shared by its players. It has no limit on its attempts.

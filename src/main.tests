@@ -568,9 +568,12 @@ test "a list of shortcuts that a huge room cut short says so, even past its end"
   with_level(() => {
     boss = log_in("boss")
     play_beside_a_room(boss, 160)
-    expect boss.get("{r1}/shortcuts").body
-      == `{"items":[{"moves":1,"moves_saved":999,"path":["s","w"]}],`
-        + `"next":null,"may_be_incomplete":true}`
+
+    // This makes a shortcut of 901 moves. Nobody won by it, so it's the one that's lost.
+    play(boss, ["p0 p1"])
+    page = boss.get("{r1}/shortcuts")
+    expect rows(page, "moves moves_saved path.1") == ["1 999 w", "900 100 p1"]
+    expect page.json_at("next") == "null" and page.json_at("may_be_incomplete") == "true"
     expect boss.get("{r1}/shortcuts?from=5").body
       == `{"items":[],"next":null,"may_be_incomplete":true}`
   })

@@ -1,13 +1,14 @@
 // Solutions that are shorter than the designer intended.
 //
 // There can be exponentially many, so this shows one for each recorded move: a shortest solution
-// through that move, if any of the shortest visits no state twice.
+// through that move, if any of the shortest visits no state twice. It also shows each player's own.
 must only panic explicitly
 
 part proofs/shortcuts
 
 import ./distances { Distances, follows }
 import ./play { Move, StateId }
+import ./short_wins { ShortWins }
 import ./shortest_ways {
   are_distinct, are_measured, distances_from, Id, is_backward, is_kept, is_node, Link,
   measures_from, state_of, Ways,
@@ -109,11 +110,12 @@ pub fn find(
   shortest = map.solution(start) else return Listing {}
   if shortest.size - 1 >= intended or count == 0 { return Listing {} }
 
-  var found = List<List<StateId>>(), passed = 1
-  if skip == 0 { found.push(shortest) }
+  var found = List<List<StateId>>(), to_skip = skip
+  if skip == 0 { found.push(shortest) } else { to_skip -= 1 }
 
   ways = Ways(map, start, intended)
-  var search = Search(budget), shown = Set<(Id, Id)>()
+  var wins = ShortWins(map, start, intended, ways, shortest)
+  var search = Search(budget), shown = Set<(Id, Id)>(), has_stopped = false
   for done, link in ways.links {
     invariant is_in_order(found)
     invariant every path in found { path == shortest or is_shown(path, ways, shown) }
@@ -126,21 +128,42 @@ pub fn find(
     invariant skip > 0 or (found.first() == shortest and lists_all(found, ways, shown))
     invariant search.has_given_up or are_settled(ways.links[..done], ways, shortest, shown)
 
+    // A win waits until the search is past its length, and so can't find it too.
+    add_wins(edit found, edit to_skip, count, edit wins, link.length, ways)
     if found.size == count { break }
 
     // Shortcuts come shortest first, so an earlier one with this move is a shortest through it.
     if shown.has((link.before, link.after)) or is_on(shortest, ways, link) { continue }
-    if search.is_spent() { return Listing { paths: found, may_be_incomplete: true } }
+    if search.is_spent() {
+      has_stopped = true
+      break
+    }
 
     ids = search.solution_through(ways, link) else continue
     proof path_lists_its_moves(found, states_along(ids, ways), ids, ways)
     show(edit shown, ids)
-    if passed >= skip { found.push(states_along(ids, ways)) }
-    passed += 1
+    wins.remove(ids)
+    if to_skip == 0 { found.push(states_along(ids, ways)) } else { to_skip -= 1 }
   }
 
+  add_wins(edit found, edit to_skip, count, edit wins, intended, ways)
   proof no_move_is_left_out(ways, map, start, intended, found, shown)
-  Listing { paths: found, may_be_incomplete: search.has_given_up }
+  Listing { paths: found, may_be_incomplete: has_stopped or search.has_given_up }
+}
+
+// Skips or adds the wins that have fewer than `moves`, until `found` has `count` paths.
+fn add_wins(
+  edit found: List<List<StateId>>,
+  edit to_skip: Size,
+  count: Size,
+  edit wins: ShortWins,
+  moves: Size,
+  ways: Ways,
+) {
+  while found.size < count {
+    ids = wins.take_under(moves) else return
+    if to_skip == 0 { found.push(states_along(ids, ways)) } else { to_skip -= 1 }
+  }
 }
 
 // Whether `shown` has each of the path's moves.

@@ -24,9 +24,10 @@ test "a shortcut with a detour isn't another shortcut" {
   expect shortcuts_in(["s a x y a s a goal win"], 20) == ["s a goal"]
 }
 
-// The shortcuts of two winning attempts, played in each order. Those of equal length are sorted.
+// The shortcuts of two attempts that end at "w", played in each order. Those of equal length are
+// sorted. It's a third attempt that wins there, so only the search can find them.
 fn in_either_order(one: Str, other: Str, intended: Int) -> List<Text> {
-  scripts: List<Text> = ["{one} win", "{other} win"]
+  scripts: List<Text> = [one, other, "undo:w win"]
   found = shortcuts_in(each(scripts, scripts.reversed()), intended)
   expect found.map(path => path.words().count()).is_sorted()
   found.sorted_by(path => (path.words().count(), path))
@@ -57,13 +58,19 @@ test "the way to a move and the way on from it may pass each other twice" {
 
 test "past its budget the search still settles easy ties, and at twice that the list ends" {
   hall = List.filled_by(200, i => "hall{i}").join(" ")
-  easy: List<Text> = ["{hall} b a end win", "{hall} a b c end win"]
+  easy: List<Text> = ["{hall} b a end", "{hall} a b c end", "undo:end win"]
   map = StateMap(plays_of(road_scripts(60, ["door"]) + easy))
   whole = find(map, "s", 1_000, 0, 1_000).paths
   expect whole[whole.size - 1].join(" ") == "s {hall} a b c end"
   expect find(map, "s", 1_000, 0, 1_000, budget: 300).paths == whole
   expect find(map, "s", 1_000, 0, 1_000, budget: 50).paths
     == whole.filter(path => not path.has("hall0"))
+}
+
+test "a search that's spent drops nobody's own win" {
+  map = StateMap(plays_of(["w win", "a b w win", "c w quit"]))
+  expect find(map, "s", 4, 0, 100, budget: 0)
+    == Listing { paths: [["s", "w"], ["s", "a", "b", "w"]], may_be_incomplete: true }
 }
 
 test "a page gives no warning if it's full before the search reaches its bound" {

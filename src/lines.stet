@@ -1,0 +1,52 @@
+// An attempt's line is the way that its player has come from the start, without what they undid.
+import ./play { Event, StateId }
+
+type Line {
+  states: List<Str> = [],
+  counts: Map<Str, Int> = Map(),  // how often each is in `states`, so that no undo has to search it
+}
+
+fn Line.new(start: Str) -> Line {
+  var line = Line {}
+  line.add(start)
+  line
+}
+
+fn Line.add(edit self, state: Str) {
+  from state
+
+  @states.push(state)
+  @counts.get_or_insert(state, 0) += 1
+}
+
+fn Line.drop_last(edit self) {
+  last = @states.pop() else panic("a line is only cut back to a state that it has")
+  @counts.get_or_insert(last, 0) -= 1
+}
+
+// Cuts the line back to the last place where it has `state`, or adds that if there's none.
+fn Line.return_to(edit self, state: Str) {
+  from state
+
+  if (@counts.get(state) else 0) == 0 { return @add(state) }
+  while @states.last() != state { @drop_last() }
+}
+
+fn Line.follow(edit self, event: Event) {
+  from event
+
+  match event {
+    :move(move) => @add(move.after)
+    :undo(undo) => @return_to(undo.after)
+    :restart => while @states.size > 1 { @drop_last() }
+    :win(_) | :quit => {}
+  }
+}
+
+// Returns the line after `events`, with each loop cut out as it closes.
+pub fn without_loops(events: [Event], start: StateId) -> List<StateId> {
+  var line = Line(start), path = Line(start)
+  for event in events { line.follow(event) }
+  for state in line.states { path.return_to(state) }
+  path.states.map(state => StateId(state))
+}
