@@ -951,6 +951,42 @@ test "a tester may ask for their own attempts, and gets none for anyone else" wi
   })
 }
 
+test "one quit may follow a win, in the same batch or the next" with scenarios {
+  with_team((dee, ann, bob, _) => {
+    (anns, bobs) = ("/attempts/{played(ann, "a")}", "/attempts/{played(bob, "a w win")}")
+    for _ in 0..2 {
+      for reply in [send(ann, anns, 1, "w win quit", from: "a"), send(bob, bobs, 3, "quit")] {
+        expect reply.status() == 200
+        expect reply.text_at("outcome") == "won" and reply.int_at("event_count") == 4
+      }
+    }
+
+    kill()
+    start([])
+    wait(31m)
+    expect ann.get("{anns}/events").json_at("events") == json.encode(events_of("a w win quit"))
+    expect counts_in(dee.get(r1)) == [2, 2, 0, 0, 0, 2, 0]
+    expect rows(dee.get("{r1}/states"), "state wins gave_up") == ["s 0 0", "a 0 0", "w 2 0"]
+    expect dee.get("{r1}/give-ups").json_at("items") == "[]" and reason_rows(dee).is_empty()
+    expect send(bob, bobs, 4, "quit").text_at("error") == "already_over"
+
+    attempt = begin(ann)
+    for script in ["w win restart", "quit quit", "w win quit quit"] {
+      expect send(ann, attempt, 0, script).text_at("error") == "already_over"
+    }
+
+    expect ann.get("{attempt}/events").json_at("events") == "[]"
+  })
+}
+
+test "a win stands though there's no room for the quit after it" with scenarios {
+  with_team((dee, ann, _, _) => {
+    attempt = "/attempts/{played(ann, "restart ".repeat(49_998) + "w win")}"
+    expect send(ann, attempt, 50_000, "quit").text_at("error") == "player_full"
+    expect_outcomes(ann, dee, [:won])
+  })
+}
+
 // Three people's attempts, each of which says whose it is.
 type Seat = Int where 0 <= it <= 2
 type Actions = List<Action> where it.size <= 8
