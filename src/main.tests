@@ -1061,6 +1061,46 @@ test "Bob can play every attempt again, and nothing changes for Ann" (playtest: 
   })
 }
 
+// The batches that a build sends after a win.
+type LateWord = quit | restart | win | move
+type LateBatch = List<LateWord> where 1 <= it.size <= 2
+type Afterward = List<LateBatch> where it.size <= 3
+
+test "whatever a winner's build sends next, and whether it fits, no report changes" (
+  actions: Actions,
+  afterward: Afterward,
+  has_room: Bool,
+) with scenarios {
+  set_time_limit(5m)
+  with_level(() => {
+    (boss, ann) = (log_in("boss"), new_member("ann", "tester"))
+    play_generated(ann, actions, :won)
+    attempt = "/attempts/{ann.get("/attempts").text_at("items.0.id")}"
+    won_at = ann.get(attempt).int_at("event_count")
+    if not has_room { play(ann, ["restart ".repeat(50_000 - won_at)]) }
+
+    wait(30m)
+    paths = [r1, "{r1}/shortcuts"] + counted_lists.map(list => "{r1}/{list}")
+    before = paths.map(path => boss.get(path).body)
+    var kept = won_at
+    for script in afterward.map(words => words.map(word => word.name).join(" ")) + ["quit"] {
+      reply = send(ann, attempt, kept, script)
+      if script != "quit" or kept > won_at {
+        expect reply.text_at("error") == "already_over"
+      } else if has_room {
+        kept += 1
+        expect reply.int_at("event_count") == kept
+      } else {
+        expect reply.text_at("error") == "player_full"
+      }
+    }
+
+    wait(30m)
+    expect ann.get(attempt).text_at("outcome") == "won"
+    expect paths.map(path => boss.get(path).body) == before
+  })
+}
+
 // Each slot has one attempt at a time. The first two are at r1, and the third is at r2.
 type Slot = Int where 0 <= it <= 2
 type Word = a | b | c | undo | restart | win

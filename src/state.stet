@@ -37,6 +37,9 @@ pub data Attempt {
 }
 
 pub fn Attempt.outcome(self, now: Moment) -> Outcome {
+  // Neither silence nor a lack of room takes a win away.
+  claim (result is :won) == (@progress.outcome is :won)
+
   // A player who was cut off went on from their last known state, so they didn't give up there.
   if @is_cut_off { return :cut_off }
   @progress.outcome_after(now - @last_heard_at)
