@@ -24,6 +24,7 @@ None.
     everyone's events still decide the distances, and so what's unproven and what's a wrong turn.
 11. I'm never told that someone gave up because there was no room for their events. From the moment
     that a quota refuses a batch, its attempt is `cut_off`, until new events of it are accepted.
+    A won attempt never is.
 12. If the last page of shortcuts says that `may_be_incomplete` is false, no move's shortcut was left
     out.
 13. Every attempt is counted in exactly one of `won`, `gave_up`, `playing` and `cut_off`, and it's the
@@ -38,6 +39,7 @@ None.
     `cut_off` add up to the whole revision's.
 19. If somebody's winning line, without its loops, is a solution shorter than I intended, it's among
     the shortcuts. The search's bound never drops it.
+20. An attempt whose win was accepted stays `won`, and no report counts it as giving up.
 
 ## Other rules
 - Wandering is counted in actions and not in seconds, so a tea break or a late upload doesn't make a

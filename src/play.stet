@@ -19,26 +19,40 @@ pub Outcome is Json
 pub data Play { id: Text, player: Text, events: List<Event>, outcome: Outcome }
 
 // Where an attempt's events have left it. No event cuts it off, so `Attempt.outcome` adds that.
-pub data Progress { state: StateId, outcome: Outcome = :playing, event_count: Size = 0 }
+pub data Progress {
+  state: StateId,
+  outcome: Outcome = :playing,
+  event_count: Size = 0,
+  has_quit_after_win: Bool = false,
+}
 
 pub type Refusal = already_over | wrong_state
 
 // Takes the next event of an attempt at a level that begins at `start`.
 pub fn Progress.apply(edit self, start: StateId, event: Event) {
   claim if fails { self == old self }
-  claim if old @outcome is not :playing { fails }
-  claim if succeeds { @event_count == old @event_count + 1 }
-  claim if succeeds {
-    (@outcome is :won) == (event is :win(win) and win.state == old @state)
+  claim if old @outcome is not :playing {
+    succeeds == (old @outcome is :won and event is :quit and not old @has_quit_after_win)
+      and @outcome == old @outcome
+      and @state == old @state
+      and (fails or @has_quit_after_win)
   }
 
-  if @outcome is not :playing { fail Refusal.already_over }
+  claim if succeeds { @event_count == old @event_count + 1 }
+  claim if succeeds {
+    (@outcome is :won) == (old @outcome is :won or (event is :win(win) and win.state == old @state))
+  }
+
+  // A build may send a quit whenever it closes.
+  is_closing = @outcome is :won and event is :quit and not @has_quit_after_win
+  if @outcome is not :playing and not is_closing { fail Refusal.already_over }
   if not event.can_happen_in(@state) { fail Refusal.wrong_state }
 
   match event {
     :move(move) | :undo(move) => @state = move.after
     :restart => @state = start
     :win(_) => @outcome = :won
+    :quit if is_closing => @has_quit_after_win = true
     :quit => @outcome = :gave_up
   }
 

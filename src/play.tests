@@ -27,6 +27,12 @@ test "a win or a quit ends the attempt" {
   expect progress_after([:quit, :restart]) fails :already_over
 }
 
+test "a winner may quit once, and has still won" {
+  expect progress_after([to_a, win_at_a, :quit]).outcome == :won
+  expect progress_after([to_a, win_at_a, :quit, each<Event>(:quit, :restart)]) fails :already_over
+  expect progress_after([:quit, :quit]) fails :already_over
+}
+
 test "half an hour of silence counts as giving up, unless they won" {
   expect progress_after([to_a]).outcome_after(30m - 1ms) == :playing
   expect progress_after([to_a]).outcome_after(30m) == :gave_up

@@ -41,7 +41,7 @@ pub fn Attempt.outcome(self, now: Moment) -> Outcome {
   claim (result is :won) == (@progress.outcome is :won)
 
   // A player who was cut off went on from their last known state, so they didn't give up there.
-  if @is_cut_off { return :cut_off }
+  if @is_cut_off and @progress.outcome is :playing { return :cut_off }
   @progress.outcome_after(now - @last_heard_at)
 }
 
