@@ -27,12 +27,15 @@ class Client:
         token = self.call("POST", "/login", {"name": name, "password": PASSWORD})["token"]
         self.headers["authorization"] = f"Bearer {token}"
 
-    def call(self, method, path, body=None):
+    def fetch(self, method, path, body=None):
         self.connection.request(method, path, body and json.dumps(body), self.headers)
         reply = self.connection.getresponse()
-        text = reply.read()
-        assert reply.status in (200, 201), (method, path, reply.status, text[:200])
-        return json.loads(text)
+        return reply.status, json.loads(reply.read())
+
+    def call(self, method, path, body=None):
+        status, reply = self.fetch(method, path, body)
+        assert status in (200, 201), (method, path, status, reply)
+        return reply
 
     def play(self, events):
         attempt = self.call("POST", "/attempts", {"level": "twelve", "revision": "r1"})

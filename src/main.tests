@@ -951,6 +951,31 @@ test "a tester may ask for their own attempts, and gets none for anyone else" wi
   })
 }
 
+// The store keeps the space that it has reserved, as it would on a real disk.
+fn fill_disk() { scenarios.main_host().edit_disk(disk => disk.free_bytes = 0) }
+
+fn free_disk() {
+  scenarios.main_host().edit_disk(disk => disk.free_bytes = 1_000_000_000)
+  wait(10s)  // for the store to notice
+}
+
+test "a winner whom a full disk refuses is cut off, and wins once there's room" with scenarios {
+  with_team((dee, ann, _, _) => {
+    play(dee, [usual_win])
+    attempt = "/attempts/{played(ann, "p")}"
+    fill_disk()
+    for _ in 0..31 * 6 {
+      expect send(ann, attempt, 1, "b w win", from: "p").status() == 507
+      expect ann.get(attempt).text_at("outcome") == "cut_off"
+      wait(10s)
+    }
+
+    expect counts_in(dee.get(r1)) == [2, 1, 0, 0, 1, 2, 0] and reason_rows(dee).is_empty()
+    free_disk()
+    expect send(ann, attempt, 1, "b w win", from: "p").text_at("outcome") == "won"
+  })
+}
+
 test "one quit may follow a win, in the same batch or the next" with scenarios {
   with_team((dee, ann, bob, _) => {
     (anns, bobs) = ("/attempts/{played(ann, "a")}", "/attempts/{played(bob, "a w win")}")
