@@ -976,6 +976,44 @@ test "a winner whom a full disk refuses is cut off, and wins once there's room" 
   })
 }
 
+// What a player sends after moving to "p", and their outcome if it meets a full disk.
+table Sent     | offset: Int | script: Str | from: Str | outcome: Outcome {
+  move         | 1           | "q"         | "p"       | :cut_off
+  win          | 1           | "w win"     | "p"       | :cut_off
+  quit         | 1           | "quit"      | "p"       | :cut_off
+  retry        | 0           | "p"         | "s"       | :gave_up
+  wrong_offset | 2           | "q"         | "p"       | :gave_up
+  wrong_state  | 1           | "q"         | "z"       | :gave_up
+  already_over | 1           | "quit q"    | "p"       | :gave_up
+}
+
+type Crowd = List<Sent> where 1 <= it.size <= 4
+
+test "a full disk cuts off just those whose batches were good, though they send at once" (
+  crowd: Crowd,
+) with scenarios {
+  set_time_limit(5m)
+  with_team((dee, ann, bob, cat) => {
+    people = [ann, bob, cat, ann]
+    paths = List.filled_by(crowd.size, i => "/attempts/{played(people[i], "p")}")
+    fill_disk()
+    replies = tasks.map_index(crowd.size, i => {
+      player = people[i].with_header("idempotency-key", "batch-{i}")
+      send(player, paths[i], crowd[i].offset, crowd[i].script, crowd[i].from)
+    })
+
+    free_disk()
+    kill()
+    start([])
+    wait(30m)
+    for i, sent in crowd {
+      if sent.outcome is :cut_off { expect replies[i].status() == 507 }
+      shown = dee.get(paths[i])
+      expect shown.text_at("outcome") == sent.outcome.name and shown.int_at("event_count") == 1
+    }
+  })
+}
+
 test "one quit may follow a win, in the same batch or the next" with scenarios {
   with_team((dee, ann, bob, _) => {
     (anns, bobs) = ("/attempts/{played(ann, "a")}", "/attempts/{played(bob, "a w win")}")
