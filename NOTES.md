@@ -23,8 +23,8 @@ None.
 10. A report draws on every event of every attempt at its revision, and on no others. With `player`,
     everyone's events still decide the distances, and so what's unproven and what's a wrong turn.
 11. I'm never told that someone gave up because there was no room for their events. From the moment
-    that a quota refuses a batch, its attempt is `cut_off`, until new events of it are accepted.
-    A won attempt never is.
+    that a quota refuses a batch, or a good one gets 507, its attempt is `cut_off`, until new events of
+    it are accepted. A won attempt never is. README.md says when not even that can be saved.
 12. If the last page of shortcuts says that `may_be_incomplete` is false, no move's shortcut was left
     out.
 13. Every attempt is counted in exactly one of `won`, `gave_up`, `playing` and `cut_off`, and it's the

@@ -156,22 +156,30 @@ fn add_events(caller: SignedIn<Text>, request: Request, id: Str, new: NewEvents)
     http.json_of(200, describe(id, tx.user_id, attempt, tx.now))
   }) catch refusal {
     // A write that's refused saves nothing, so this takes a change of its own.
-    if refusal.client_code() is "player_full" | "revision_full" {
+    is_server_full = refusal.status == 507
+    if is_server_full or refusal.client_code() is "player_full" | "revision_full" {
       database.change(caller, (state, tx) => {
-        cut_off(edit state, access.writer_for(tx), id, new.offset)
-      })
+        tx.allow_when_full()
+        cut_off(edit state, access.writer_for(tx), id, new)
+      }) catch failure {
+        if not is_server_full { fail failure }
+      }
     }
 
     fail refusal
   }
 }
 
-// Notes that there was no room for the events from `offset` on, unless some have been saved since.
-fn cut_off(edit state: State, player: Viewer, id: Str, offset: Size) {
+// Notes that there was no room for a batch, unless it doesn't follow on. Another may have been
+// saved since, and a 507 doesn't show that this one was good.
+fn cut_off(edit state: State, player: Viewer, id: Str, new: NewEvents) {
   claim if succeeds and (old state).is_well_filed() { state.is_well_filed() }
 
   attempt = access.own_attempt(state, player, id)
-  if attempt.is_cut_off or attempt.progress.event_count != offset { return }
+  if attempt.is_cut_off { return }
+
+  var progress = copy attempt.progress
+  advance(edit progress, start_of(state, attempt), new) catch _ { return }
   state.attempts.put(id, Private(player.id, Attempt { ..attempt, is_cut_off: true }))
 }
 
@@ -192,8 +200,7 @@ fn record(edit state: State, player: Viewer, id: Str, new: NewEvents, now: Momen
   is_retry = state.batches.get(key) == batch
   if is_retry { return attempt }
 
-  revision = state.revisions.get(attempt.revision) else panic("a played revision is kept")
-  advance(edit attempt.progress, revision.start, new)
+  advance(edit attempt.progress, start_of(state, attempt), new)
   attempt.last_heard_at = now
   attempt.is_cut_off = false
   state.attempts.put(id, Private(player.id, attempt))
@@ -201,6 +208,10 @@ fn record(edit state: State, player: Viewer, id: Str, new: NewEvents, now: Momen
   prove inside(state.attempts.row(id))?.revision == inside((old state).attempts.row(id))?.revision
   check_quotas(state, player.id, attempt.revision)
   attempt
+}
+
+fn start_of(state: State, attempt: Attempt) -> StateId {
+  state.revisions.get(attempt.revision)?.start else panic("a played revision is kept")
 }
 
 fn advance(edit progress: Progress, start: StateId, new: NewEvents) {

@@ -64,10 +64,12 @@ test "other people's counts change an answer only where a good batch would overf
   }
 }
 
-test "a refusal cuts nobody off if a later batch has been saved since" {
+test "a refusal cuts nobody off if a later batch has been saved since, or its own was bad" {
   var state = State {}
+  state.revisions.put(("twelve", "r1"), Revision { start: "s", intended_moves: 4 })
   add_attempt(edit state, "bo", ("twelve", "r1"), 2)
   (bo, offset) = (access.writer_for(saved_state.fake_tx("bo", Moment.epoch())), each<Size>(1, 2))
-  cut_off(edit state, bo, "0", offset)
-  expect access.own_attempt(state, bo, "0").is_cut_off == (offset == 2)
+  script = each("a win", "win a")
+  cut_off(edit state, bo, "0", NewEvents { offset, events: events_of(script) })
+  expect access.own_attempt(state, bo, "0").is_cut_off == (offset == 2 and script == "a win")
 }

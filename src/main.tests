@@ -976,6 +976,29 @@ test "a winner whom a full disk refuses is cut off, and wins once there's room" 
   })
 }
 
+test "if not even a cut-off can be saved, the reply is 507 and the next try notes it"
+    with scenarios {
+  with_team((_, ann, _, _) => {
+    attempt = "/attempts/{played(ann, "p")}"
+    fill_disk()
+    for (fault, outcome) in [(scenarios.DiskFault.full, "playing"), (:ok, "cut_off")] {
+      scenarios.set_disk_fault(fault)  // This one refuses even the reserved space.
+      wait(10s)
+      expect send(ann, attempt, 1, "w win", from: "p").status() == 507
+      expect ann.get(attempt).text_at("outcome") == outcome
+    }
+  })
+}
+
+test "a full disk takes no win away" with scenarios {
+  with_team((dee, ann, _, _) => {
+    attempt = "/attempts/{played(ann, "w win")}"
+    fill_disk()
+    expect send(ann, attempt, 2, "quit").status() == 507
+    expect_outcomes(ann, dee, [:won])
+  })
+}
+
 // What a player sends after moving to "p", and their outcome if it meets a full disk.
 table Sent     | offset: Int | script: Str | from: Str | outcome: Outcome {
   move         | 1           | "q"         | "p"       | :cut_off
