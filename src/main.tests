@@ -951,6 +951,31 @@ test "a tester may ask for their own attempts, and gets none for anyone else" wi
   })
 }
 
+const turn_fields = "before after attempts times mean_wander longest_wander gave_up"
+
+test "an undo that goes back past a wrong turn ends its wander" with scenarios {
+  with_team((dee, ann, _, _) => {
+    expect dee.put(r1, `{"start":"s","intended_moves":6}`).status() == 200
+    play(dee, ["a b c d e w win", "a b c d e x w win"])
+    anns = played(ann, "a b c d e x undo:s a b c d quit")
+    for (query, made, reached) in [("", 2, 3), ("?player={id_of("ann")}", 1, 1)] {
+      expect rows(dee.get("{r1}/wrong-turns{query}"), turn_fields) == ["e x {made} {made} 0 0 0"]
+      expect dee.get("{r1}/traps{query}").json_at("items") == "[]"
+      expect reason_rows(dee, query) == ["on_course null d 2 {reached} 1 1 1 {anns}@10"]
+    }
+  })
+}
+
+test "an undo that leaves a wrong turn on the line is part of its wander" with scenarios {
+  with_team((dee, ann, bob, _) => {
+    play(dee, [usual_win])
+    (anns, bobs) = (played(ann, "p q undo:s p q r undo:q quit"), played(bob, "a pit undo:z y quit"))
+    expect rows(dee.get("{r1}/wrong-turns"), turn_fields) == ["s p 1 2 2 3 1", "a pit 1 1 2 2 1"]
+    expect reason_rows(dee)
+      == ["strayed s p null 1 1 1 1 {anns}@3", "strayed a pit null 1 1 1 1 {bobs}@1"]
+  })
+}
+
 // The store keeps the space that it has reserved, as it would on a real disk.
 fn fill_disk() { scenarios.main_host().edit_disk(disk => disk.free_bytes = 0) }
 
