@@ -1,5 +1,5 @@
 import ./play { Outcome }
-import ./scripts { Action, events_of, generated_plays, plays_of }
+import ./scripts { Action, events_of, generated_plays, is_off_the_line, plays_of }
 
 // The reason for giving up after `script`, on a level that's won by s, a, b, w. It also has a loop
 // from a through x and y, each of which is farther from the win.
@@ -56,8 +56,10 @@ fn plain_charge(events: [Event], map: StateMap) -> Charge {
       left_by = if event is :move(_) { (at, step) } else { none }
     }
 
-    wandering_after.retain(((_, turn)) => {
-      step.after != turn.before and after >= (map.distance(turn.after) else far)
+    wandering_after.retain(((made, turn)) => {
+      step.after != turn.before
+        and after >= (map.distance(turn.after) else far)
+        and not is_off_the_line(events, made, at)
     })
 
     if event is :undo(_) { continue }

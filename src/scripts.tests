@@ -52,6 +52,11 @@ pub fn plain_line(events: [Event]) -> List<StateId> {
   line
 }
 
+// Whether the line after the event at `now` is too short to have the move at `made`.
+pub fn is_off_the_line(events: [Event], made: Int, now: Int) -> Bool {
+  plain_line(events[..=now]).size < plain_line(events[..=made]).size
+}
+
 // There are few states, so that generated attempts often cross. Place 0 is the start.
 pub type Place = Int where 0 <= it <= 6
 pub type Action = go(Place) | go_twice(Place, Place) | undo_to(Place) | restart

@@ -1,5 +1,5 @@
 import ./play { Play }
-import ./scripts { Action, generated_plays, plays_of }
+import ./scripts { Action, generated_plays, is_off_the_line, plays_of }
 
 // Each turn's move, attempts, total wander and give-ups.
 fn shown(turns: [WrongTurn]) -> List<Text> {
@@ -52,10 +52,11 @@ fn plain_wanders(play: Play, map: StateMap) -> List<Wander> {
     if before == far or after < before or after == 0 or move.before == move.after { continue }
 
     var actions: Size = 0, got_out = false
-    for later in play.events[at + 1..] {
-      got_out = match later {
-        :move(step) | :undo(step) =>
-          step.after == move.before or (map.distance(step.after) else far) < after
+    for later in at + 1..play.events.size {
+      got_out = match play.events[later] {
+        :move(step) | :undo(step) => step.after == move.before
+          or (map.distance(step.after) else far) < after
+          or is_off_the_line(play.events, at, later)
         :restart => true
         :win(_) | :quit => break
       }
@@ -77,4 +78,19 @@ test "the one pass agrees with playing forward" (attempts: List<(List<Action>, O
   }
 
   expect commonest(map.plays, map).all(turn => turn.gave_up <= turn.made.attempts)
+}
+
+// Generated moves soon put every state near a win, and then an undo seldom lands farther from one.
+test "so does it for every short way on from a wrong turn near the win" {
+  words = ["s", "a", "c", "x", "pit", "undo:s", "undo:a", "undo:x", "undo:pit", "restart"]
+  var scripts: List<Text> = ["a b c x"]
+  for _ in 0..4 {
+    scripts = scripts.flat_map(script => words.map(word => "{script} {word}"))
+  }
+
+  for script in scripts {
+    map = StateMap(plays_of(["{script} quit", "a b c w win", "a b c x w win"]))
+    play = map.plays[0]
+    expect wanders_in(play.events, play.outcome, map).reversed() == plain_wanders(play, map)
+  }
 }
