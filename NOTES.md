@@ -1,7 +1,9 @@
 # Notes
 
 ## Open questions
-None.
+- Should `strayed` still blame a wrong turn that was undone? That takes an undo from one unproven
+  state back to an earlier one. It ends the wander, but `strayed` goes by the last move out of a
+  solvable state, and not by wanders, so for now that move is blamed.
 
 ## Rules that must always hold
 1. Every solution that I'm shown uses only moves that were recorded on that revision of the level,
@@ -40,6 +42,7 @@ None.
 19. If somebody's winning line, without its loops, is a solution shorter than I intended, it's among
     the shortcuts. The search's bound never drops it.
 20. An attempt whose win was accepted stays `won`, and no report counts it as giving up.
+21. Nothing that a player does after undoing a wrong turn counts in its wander.
 
 ## Other rules
 - Wandering is counted in actions and not in seconds, so a tea break or a late upload doesn't make a

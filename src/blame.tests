@@ -27,6 +27,10 @@ test shown {
   "a b w quit"                        => "on_course >w 2"
 }
 
+test "someone who's still in an unproven state has strayed, though an undo ended their wander" {
+  expect shown("undo:z undo:a pit undo:z up") == "strayed a>pit 2"
+}
+
 test "a try that was never in a solvable state has no known way, though an earlier one was" {
   plays = plays_of(["undo:a w win", "undo:a pit restart p q quit"])
   expect charge(plays[1].events, "s", StateMap(plays))

@@ -50,3 +50,23 @@ pub fn without_loops(events: [Event], start: StateId) -> List<StateId> {
   for state in line.states { path.return_to(state) }
   path.states.map(state => StateId(state))
 }
+
+// For each event that added a state to the line, the position of any that cut it off again.
+// `events` begin at the start.
+pub fn cuts(events: [Event]) -> List<Int?> {
+  var found = List<Int?>.filled(events.size, none)
+  first = events.first_where(event => event is :move(_) | :undo(_))
+  some(:move(opening) | :undo(opening)) = first else return found
+
+  // `added_at` has a position for each of the line's states after the start.
+  var line = Line(opening.before), added_at = List<Int>()
+  for at, event in events {
+    line.follow(event)
+    steps = line.states.size - 1
+    if steps > added_at.size { added_at.push(at) }
+    for earlier in added_at[steps..] { found[earlier] = at }
+    added_at.truncate(steps)
+  }
+
+  found
+}

@@ -1,8 +1,10 @@
 // The moves that lead away from a win, and how long players wander after them.
 //
-// A player wanders until they restart, come back to the state that they left, or get nearer to a
-// win than the wrong turn put them. They needn't get as near as they were before it. Otherwise,
-// once a shortcut was found, everyone who played the level as intended would seem to be wandering.
+// A player wanders until they restart, undo the wrong turn, come back to the state that they left,
+// or get nearer to a win than the wrong turn put them. They needn't get as near as they were before
+// it. Otherwise, once a shortcut was found, everyone who played the level as intended would seem to
+// be wandering.
+import ./lines
 import ./play { Event, Move, Outcome, Play, StateId }
 import ./state_map { StateMap }
 import ./traffic { Tally }
@@ -90,6 +92,7 @@ fn wanders_in(events: [Event], outcome: Outcome, map: StateMap) -> List<Wander> 
   }
 
   action_count = events.count(event => event is :move(_) | :undo(_) | :restart)
+  cut_at = lines.cuts(events)
   var found = List<Wander>(), ahead = Ahead { end: action_count }
   for at, event in reverse events {
     match event {
@@ -97,7 +100,8 @@ fn wanders_in(events: [Event], outcome: Outcome, map: StateMap) -> List<Wander> 
         nearer = ahead.arrive(at, move.after, map.distance(move.after))
         if not is_wrong_turn(move, map) { continue }
 
-        way_out = min(nearer, ahead.arrivals.get(move.before) else ahead.end)
+        back = ahead.arrivals.get(move.before) else ahead.end
+        way_out = min(min(nearer, back), cut_at[at] else ahead.end)
         gave_up = way_out == action_count and outcome is :gave_up
         found.push(Wander { at, move, actions: way_out - at - 1, gave_up })
       }
