@@ -47,6 +47,38 @@ test "designers add and remove people of a lower role" with scenarios {
   })
 }
 
+fn restart_with_admin(name: Str) {
+  start(["ADMIN_NAME={name}", "ADMIN_PASSWORD={name} password"])
+}
+
+fn member_path(viewer: TestClient, name: Str) -> Text {
+  people = viewer.get("/members")
+  at = column(people, "name").find(name) else panic("{name} is a member")
+  "/members/{people.text_at("items.{at}.id")}"
+}
+
+test "a new admin removes the one who has left" with scenarios {
+  with_team((dee, _, _, _) => {
+    boss = log_in("boss")
+    play(boss, [usual_win])
+    summary = dee.get(r1).body
+    restart_with_admin("chief")
+    chief = log_in("chief")
+    (old_admin, new_admin) = (member_path(dee, "boss"), member_path(dee, "chief"))
+    expect boss.delete(new_admin).status() == 403 and dee.delete(old_admin).status() == 403
+    expect chief.delete(new_admin).status() == 403
+    expect chief.delete(old_admin).status() == 204
+
+    for name in ["chief", "boss", "chief"] {
+      expect boss.get("/members").status() == 401
+      expect anonymous().post("/login", `{"name":"boss","password":"boss password"}`).status()
+        == 401
+      expect dee.get(r1).body == summary and chief.delete(old_admin).status() == 404
+      restart_with_admin(name)
+    }
+  })
+}
+
 test "a member changes the password that they were given" with scenarios {
   with_server(() => {
     ann = new_member("ann", "tester")
