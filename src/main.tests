@@ -79,6 +79,30 @@ test "a new admin removes the one who has left" with scenarios {
   })
 }
 
+test "only an admin whom the latest start named removes admins, and never themselves"
+    with scenarios {
+  set_time_limit(5m)
+  admins = ["boss", "chief", "head@studio.example"]
+  named = each("boss", "Chief", "head@studio.example", "dee", "ann", "")
+  with_team((dee, _, _, _) => {
+    for name in admins[1..] + [named] { restart_with_admin(name) }
+
+    for name in admins[..] + ["dee", "ann"] {
+      caller = log_in(name)
+      for other in admins {
+        if name == named.lower_ascii() and other != name { continue }
+        expect caller.delete(member_path(dee, other)).status() == 403
+      }
+    }
+
+    if not admins.has(named.lower_ascii()) { return }
+    remover = log_in(named.lower_ascii())
+    for other in admins.filter(name => name != named.lower_ascii()) {
+      expect remover.delete(member_path(dee, other)).status() == 204
+    }
+  })
+}
+
 test "a member changes the password that they were given" with scenarios {
   with_server(() => {
     ann = new_member("ann", "tester")
