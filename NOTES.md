@@ -43,6 +43,8 @@
     the shortcuts. The search's bound never drops it.
 20. An attempt whose win was accepted stays `won`, and no report counts it as giving up.
 21. Nothing that a player does after undoing a wrong turn counts in its wander.
+22. Only the admin whom `ADMIN_NAME` named at the latest start can remove an admin, and never
+    themselves.
 
 ## Other rules
 - Wandering is counted in actions and not in seconds, so a tea break or a late upload doesn't make a
@@ -76,6 +78,8 @@
 - A removed member's attempts stay in the maps, under an id that no longer has a name. They still
   count among the `players`, and someone who's added again counts as another person.
 - A forgotten password can't be reset. Remove the member, and add them again.
+- If `ADMIN_NAME` isn't set, or names someone who isn't an admin, nobody can remove an admin. Its case
+  doesn't matter.
 - Each page of a report is worked out afresh, so rows may shift between pages while people play.
 - With `player`, states, moves and tied rows come in the order that they first appear in that person's
   attempts, wherever they'd otherwise go by everyone's.

@@ -1,6 +1,7 @@
 // The studio's people. Nobody joins by themselves: someone of a higher role makes each account.
 import error
 import json { Json }
+import settings
 import server/account { Password }
 import server/http { Anyone, NoLimit, Request, Response, SignedIn, Staff }
 import server/members
@@ -72,10 +73,22 @@ fn list(_: Staff<Text>, wanted: Wanted) -> Page<MemberReply> {
   Page { items: page.items.map(describe), next: page.next }
 }
 
-// The library refuses unless the caller outranks them.
+// What ADMIN_NAME was when the server started.
+pub data AdminName { text: Text? }
+
+// The name alone won't do, since it may be that of a designer whom the setting didn't promote.
+fn is_named_admin(id: Str, people: members.Members) -> Bool {
+  name = settings.Given<AdminName>.get().text else return false
+  people.by_name(name) is some(named) and named.id == id and named.role == Role.admin.rank
+}
+
+// The named admin may remove anyone else. Otherwise, the library refuses unless the caller outranks
+// them.
 fn remove(caller: Staff<Text>, request: Request, id: Str) -> Response {
   database.write(request, caller, (_, tx) => {
-    members.remove_account(edit tx, id, members.as_staff(caller), database)
+    is_allowed = id != caller.id and is_named_admin(caller.id, tx.members)
+    permission = if is_allowed { members.allowed_by_app() } else { members.as_staff(caller) }
+    members.remove_account(edit tx, id, permission, database)
     http.empty(204)
   })
 }
