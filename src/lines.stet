@@ -5,6 +5,7 @@ type Line {
   states: List<Str> = [],
   counts: Map<Str, Int> = Map(),  // how often each is in `states`, so that no undo has to search it
 }
+  claim every state: Str { (@counts.get(state) else 0) == @states.count_of(state) }
 
 fn Line.new(start: Str) -> Line {
   var line = Line {}
@@ -28,8 +29,18 @@ fn Line.drop_last(edit self) {
 fn Line.return_to(edit self, state: Str) {
   from state
 
+  claim if (old @states).has(state) {
+    @states.is_prefix_of(old @states) and @states.last() == state
+  } else {
+    @states == old @states + [state]
+  }
+
   if (@counts.get(state) else 0) == 0 { return @add(state) }
-  while @states.last() != state { @drop_last() }
+  while @states.last() != state {
+    invariant @states.is_prefix_of(old @states)
+
+    @drop_last()
+  }
 }
 
 fn Line.follow(edit self, event: Event) {
@@ -43,11 +54,25 @@ fn Line.follow(edit self, event: Event) {
   }
 }
 
+pub spec fn has_no_repeat(path: [StateId]) -> Bool {
+  every later in 0..path.size { not path[..later].has(path[later]) }
+}
+
 // Returns the line after `events`, with each loop cut out as it closes.
 pub fn without_loops(events: [Event], start: StateId) -> List<StateId> {
+  claim result.first() == start and has_no_repeat(result)
+
   var line = Line(start), path = Line(start)
   for event in events { line.follow(event) }
-  for state in line.states { path.return_to(state) }
+  for state in line.states {
+    invariant path.states.first() == start
+    invariant every later in 0..path.states.size {
+      not path.states[..later].has(path.states[later])
+    }
+
+    path.return_to(state)
+  }
+
   path.states.map(state => StateId(state))
 }
 

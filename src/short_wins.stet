@@ -4,14 +4,20 @@ must only panic explicitly
 import sorted { SortedMap }
 import ./lines
 import ./play { Move, Play, StateId }
-import ./shortest_ways { Id, Ways }
+import ./shortcuts { are_along, is_shortcut }
+import ./shortest_ways { are_distinct, Id, is_node, state_of, Ways }
 import ./state_map { StateMap }
 
 // Returns the attempt's line without its loops, if it was won and that's a short enough solution.
 pub fn path_of(play: Play, map: StateMap, start: StateId, intended: Size) -> List<StateId>? {
+  claim if result is some(path) { is_shortcut(path, start, intended, map) }
+  claim if play.outcome is :won and lines.without_loops(play.events, start) returns line {
+    if is_shortcut(line, start, intended, map) { result == line }
+  }
+
   if play.outcome is not :won { return none }
   path = lines.without_loops(play.events, start)
-  if path.size - 1 >= intended { return none }
+  if path.size - 1 >= intended or map.distance(path[path.size - 1]) != 0 { return none }
   for i in 1..path.size {
     if not map.moves.has(Move { before: path[i - 1], after: path[i] }) { return none }
   }
@@ -21,7 +27,34 @@ pub fn path_of(play: Play, map: StateMap, start: StateId, intended: Size) -> Lis
 
 // Each key is a path's size and its nodes. Those are what the search returns, so a page that skips
 // many shortcuts never has to spell out their states.
-pub type ShortWins { waiting: SortedMap<(Size, List<Id>), ()> }
+pub type ShortWins {
+  waiting: SortedMap<(Size, List<Id>), ()>,
+  pub readonly ways: ProofOnly<Ways>,
+}
+  claim @waiting.is_valid() and are_distinct(@ways.nodes)
+  claim every key: (Size, List<Id>) {
+    if @waiting.has(key) {
+      key.0 == key.1.size and every id in key.1 { is_node(@ways.nodes, id) }
+    }
+  }
+
+pub spec fn ShortWins.has(self, path: [StateId]) -> Bool {
+  opaque
+  any key: (Size, List<Id>) { @waiting.has(key) and are_along(path, key.1, @ways) }
+}
+
+pub spec fn ShortWins.have_at_least(self, moves: Int) -> Bool {
+  every path: List<StateId> {
+    if @has(path) { path.size - 1 >= moves }
+  }
+}
+
+// Whether this has just the paths of `earlier` that aren't along `ids`.
+pub spec fn ShortWins.is_without(self, ids: [Id], earlier: ShortWins) -> Bool {
+  identical(@ways, earlier.ways) and every path: List<StateId> {
+    @has(path) == (earlier.has(path) and not are_along(path, ids, @ways))
+  }
+}
 
 // Has everyone's short win but `listed`.
 pub fn ShortWins.new(
@@ -31,25 +64,65 @@ pub fn ShortWins.new(
   ways: Ways,
   listed: [StateId],
 ) -> ShortWins {
-  var id_of = Map<Str, Id>()
-  for id: Id, node in ways.nodes { id_of[node.state] = id }
+  proved require are_distinct(ways.nodes)
+  claim identical(result.ways, ways)
+  claim every path: List<StateId> {
+    if result.has(path) { is_shortcut(path, start, intended, map) and path != listed }
+  }
 
-  var wins = ShortWins { waiting: SortedMap.new() }
+  claim every play in map.plays {
+    if play.outcome is :won and lines.without_loops(play.events, start) returns path {
+      if is_shortcut(path, start, intended, map) { path == listed or result.has(path) }
+    }
+  }
+
+  var id_of = Map<Str, Id>()
+  for id: Id, node in ways.nodes {
+    invariant every state, known in id_of { state_of(ways.nodes, known) == state }
+
+    id_of[node.state] = id
+  }
+
+  var wins = ShortWins { waiting: SortedMap.new(), ways: proof_only(ways) }
   for play in map.plays {
     path = path_of(play, map, start, intended) else continue
     if path == listed { continue }
     ids = path.map(state => id_of.get(state) else panic("a shortcut's states have nodes"))
-    _ = wins.waiting.put((ids.size, ids), ())
+    prove are_along(path, ids, ways)
+    wins.add(ids)
   }
 
   wins
 }
 
-pub fn ShortWins.remove(edit self, ids: [Id]) { _ = @waiting.remove((ids.size, copy ids)) }
+fn ShortWins.add(edit self, take ids: List<Id>) {
+  proved require every id in ids { is_node(@ways.nodes, id) }
+  claim identical(@ways, old @ways)
+  claim every path: List<StateId> {
+    @has(path) == ((old self).has(path) or are_along(path, old ids, @ways))
+  }
 
-// Removes and returns the shortest, if it has fewer than this many moves.
-pub fn ShortWins.take_under(edit self, moves: Size) -> List<Id>? {
-  first = try @waiting.first()
-  if first.key.0 - 1 >= moves { return none }
-  @waiting.pop_first()?.key.1
+  _ = @waiting.put((ids.size, ids), ())
+}
+
+pub fn ShortWins.remove(edit self, ids: [Id]) {
+  claim @is_without(ids, old self)
+
+  _ = @waiting.remove((ids.size, copy ids))
+}
+
+// Returns the shortest, if it has fewer than this many moves.
+pub fn ShortWins.shortest_under(self, moves: Size) -> List<Id>? {
+  claim if result is some(ids) {
+    ids.size <= moves and @have_at_least(ids.size - 1) and every id in ids { is_node(@ways.nodes, id) }
+  } else {
+    @have_at_least(moves)
+  }
+
+  claim every path: List<StateId> {
+    if result is some(ids) and are_along(path, ids, @ways) { @has(path) }
+  }
+
+  (size, ids) = (try @waiting.first()).key
+  if size - 1 < moves { ids } else { none }
 }

@@ -4,9 +4,10 @@
 // through that move, if any of the shortest visits no state twice. It also shows each player's own.
 must only panic explicitly
 
-part proofs/shortcuts
+part proofs/gathering, proofs/shortcuts
 
 import ./distances { Distances, follows }
+import ./lines { has_no_repeat }
 import ./play { Move, StateId }
 import ./short_wins { ShortWins }
 import ./shortest_ways {
@@ -16,11 +17,7 @@ import ./shortest_ways {
 import ./state_map { is_solution, StateMap }
 import ./tie_search { Search }
 
-spec fn has_no_repeat(path: [StateId]) -> Bool {
-  every later in 0..path.size { not path[..later].has(path[later]) }
-}
-
-spec fn is_shortcut(path: [StateId], start: StateId, intended: Size, map: StateMap) -> Bool {
+pub spec fn is_shortcut(path: [StateId], start: StateId, intended: Size, map: StateMap) -> Bool {
   is_solution(path, start, map.plays) and path.size - 1 < intended and has_no_repeat(path)
 }
 
@@ -106,31 +103,39 @@ pub fn find(
     }
   }
 
+  // Warning or not, it has each winner's line without its loops, if that's a shortcut.
+  claim every play in map.plays {
+    if play.outcome is :won and lines.without_loops(play.events, start) returns path {
+      if skip == 0 and result.paths.size < count and is_shortcut(path, start, intended, map) {
+        result.paths.has(path)
+      }
+    }
+  }
+
   proof none_beats_the_shortest(map, start, intended)
   shortest = map.solution(start) else return Listing {}
   if shortest.size - 1 >= intended or count == 0 { return Listing {} }
 
-  var found = List<List<StateId>>(), to_skip = skip
-  if skip == 0 { found.push(shortest) } else { to_skip -= 1 }
-
   ways = Ways(map, start, intended)
-  var wins = ShortWins(map, start, intended, ways, shortest)
+  var found = Gathering(shortest, ShortWins(map, start, intended, ways, shortest), skip)
   var search = Search(budget), shown = Set<(Id, Id)>(), has_stopped = false
+  spec at_first = found
   for done, link in ways.links {
-    invariant is_in_order(found)
-    invariant every path in found { path == shortest or is_shown(path, ways, shown) }
-    invariant every path in found {
-      every later in ways.links[done..] { path.size <= later.length + 1 }
+    invariant identical(found.wins.ways, ways) and found.paths.size <= count
+    invariant if ways.links.get(done) is some(next) {
+      are_behind(found.paths, next.length, ways, shortest, shown)
     }
 
     invariant search.is_sound(ways)
-    invariant every path in found { is_shortcut(path, start, intended, map) }
-    invariant skip > 0 or (found.first() == shortest and lists_all(found, ways, shown))
+    invariant found.has_only_shortcuts(start, intended, map)
+    invariant skip > 0 or (found.has_kept(at_first) and lists_all(found.paths, ways, shown))
     invariant search.has_given_up or are_settled(ways.links[..done], ways, shortest, shown)
 
     // A win waits until the search is past its length, and so can't find it too.
-    add_wins(edit found, edit to_skip, count, edit wins, link.length, ways)
-    if found.size == count { break }
+    found.add_wins(link.length, count, ways)
+    prove are_behind(found.paths, link.length, ways, shortest, shown)
+    prove if ways.links.get(done + 1) is some(next) { link.length <= next.length }
+    if found.paths.size == count { break }
 
     // Shortcuts come shortest first, so an earlier one with this move is a shortest through it.
     if shown.has((link.before, link.after)) or is_on(shortest, ways, link) { continue }
@@ -140,29 +145,67 @@ pub fn find(
     }
 
     ids = search.solution_through(ways, link) else continue
-    proof path_lists_its_moves(found, states_along(ids, ways), ids, ways)
+    spec path = states_along(ids, ways)
+    prove is_shortcut(path, start, intended, map)
+    proof path_is_new(found.paths, path, link, ways, shortest, shown)
+    proof path_lists_its_moves(found.paths, path, ids, ways)
+    spec shown_before = shown
     show(edit shown, ids)
-    wins.remove(ids)
-    if to_skip == 0 { found.push(states_along(ids, ways)) } else { to_skip -= 1 }
+    prove is_shown(path, ways, shown)
+    proof paths_stay_behind(found.paths, link.length, ways, shortest, shown_before, shown)
+    found.add(ids, ways)
+    prove are_behind(found.paths, link.length, ways, shortest, shown)
   }
 
-  add_wins(edit found, edit to_skip, count, edit wins, intended, ways)
-  proof no_move_is_left_out(ways, map, start, intended, found, shown)
-  Listing { paths: found, may_be_incomplete: has_stopped or search.has_given_up }
+  found.add_wins(intended, count, ways)
+  prove skip > 0 or (found.has_kept(at_first) and found.paths.first() == shortest)
+  proof no_move_is_left_out(ways, map, start, intended, found.paths, shown)
+  Listing { paths: found.paths, may_be_incomplete: has_stopped or search.has_given_up }
 }
 
-// Skips or adds the wins that have fewer than `moves`, until `found` has `count` paths.
-fn add_wins(
-  edit found: List<List<StateId>>,
-  edit to_skip: Size,
-  count: Size,
-  edit wins: ShortWins,
-  moves: Size,
-  ways: Ways,
-) {
-  while found.size < count {
-    ids = wins.take_under(moves) else return
-    if to_skip == 0 { found.push(states_along(ids, ways)) } else { to_skip -= 1 }
+// A page's paths so far, and the wins that haven't yet been added or skipped.
+type Gathering { paths: List<List<StateId>>, to_skip: Size, wins: ShortWins }
+  claim is_in_order(@paths) and come_before(@paths, @wins)
+
+fn Gathering.new(shortest: List<StateId>, take wins: ShortWins, skip: Size) -> Gathering {
+  proved require come_before([shortest], wins)
+
+  if skip == 0 { return Gathering { paths: [shortest], to_skip: 0, wins } }
+  Gathering { paths: [], to_skip: skip - 1, wins }
+}
+
+// Adds or skips the list's next path.
+fn Gathering.add(edit self, ids: [Id], ways: Ways) {
+  proved require identical(@wins.ways, ways) and every id in ids { is_node(ways.nodes, id) }
+  proved require every path in @paths { path.size <= ids.size and not are_along(path, ids, ways) }
+  proved require @wins.have_at_least(ids.size - 1)
+  claim @wins.is_without(ids, old @wins) and @goes_on_from(old self)
+  claim @paths
+    == if old @to_skip == 0 { old @paths + [states_along(ids, ways)] } else { old @paths }
+
+  @wins.remove(ids)
+  if @to_skip == 0 { @paths.push(states_along(ids, ways)) } else { @to_skip -= 1 }
+}
+
+// Adds or skips the wins that have fewer than this many moves, until there are `count` paths.
+fn Gathering.add_wins(edit self, moves: Size, count: Size, ways: Ways) {
+  proved require identical(@wins.ways, ways) and @paths.size <= count
+  claim identical(@wins.ways, ways) and @paths.size <= count
+  claim @goes_on_from(old self) and @only_added_wins(old self, moves)
+  claim @paths.size == count or @wins.have_at_least(moves)
+  claim every shown: Set<(Id, Id)> {
+    if lists_all(old @paths, ways, shown) { lists_all(@paths, ways, shown) }
+  }
+
+  while @paths.size < count {
+    invariant identical(@wins.ways, ways) and @paths.size <= count
+    invariant @goes_on_from(old self) and @only_added_wins(old self, moves)
+
+    ids = @wins.shortest_under(moves) else return
+    spec path = states_along(ids, ways)
+    prove @wins.has(path)
+    prove every listed in @paths { listed != path and listed.size <= path.size }
+    @add(ids, ways)
   }
 }
 

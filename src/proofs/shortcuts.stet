@@ -122,7 +122,7 @@ proof fn ways_have_shortcut(
   }
 }
 
-spec fn are_along(path: [StateId], ids: [Id], ways: Ways) -> Bool {
+pub spec fn are_along(path: [StateId], ids: [Id], ways: Ways) -> Bool {
   path.size == ids.size and every i in 0..ids.size { state_of(ways.nodes, ids[i]) == path[i] }
 }
 
@@ -195,9 +195,15 @@ proof fn none_beats_the_shortest(map: StateMap, start: StateId, intended: Size) 
       or is_whole([], map, start, to_start, intended)
   }
 
+  claim every path: List<StateId> {
+    if is_shortcut(path, start, intended, map) {
+      map.distance(start) is some(best) and best < path.size
+    }
+  }
+
   prove every path: List<StateId> {
     if is_shortcut(path, start, intended, map) {
-      map.distance(start) is some(best) and best < intended
+      map.distance(start) is some(best) and best < path.size
     }
   } by {
     state_map.no_solution_is_missed(map, start, path)
