@@ -174,6 +174,7 @@ fn add_events(caller: SignedIn<Text>, request: Request, id: Str, new: NewEvents)
 // saved since, and a 507 doesn't show that this one was good.
 fn cut_off(edit state: State, player: Viewer, id: Str, new: NewEvents) {
   claim if succeeds and (old state).is_well_filed() { state.is_well_filed() }
+  claim if succeeds { state.keeps_wins(old state) }
 
   attempt = access.own_attempt(state, player, id)
   if attempt.is_cut_off { return }
@@ -192,6 +193,7 @@ fn record(edit state: State, player: Viewer, id: Str, new: NewEvents, now: Momen
   }
 
   claim if succeeds and (old state).is_well_filed() { state.is_well_filed() }
+  claim if succeeds { state.keeps_wins(old state) }
 
   var attempt = access.own_attempt(state, player, id)
   prove inside(state.attempts.row(id)) == attempt
@@ -215,6 +217,8 @@ fn start_of(state: State, attempt: Attempt) -> StateId {
 }
 
 fn advance(edit progress: Progress, start: StateId, new: NewEvents) {
+  claim if (old progress).outcome is :won { progress.outcome is :won }
+
   if new.offset != progress.event_count {
     fail error.conflict("the attempt has {progress.event_count} events", code: "wrong_offset")
   }

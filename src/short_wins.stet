@@ -27,10 +27,7 @@ pub fn path_of(play: Play, map: StateMap, start: StateId, intended: Size) -> Lis
 
 // Each key is a path's size and its nodes. Those are what the search returns, so a page that skips
 // many shortcuts never has to spell out their states.
-pub type ShortWins {
-  waiting: SortedMap<(Size, List<Id>), ()>,
-  pub readonly ways: ProofOnly<Ways>,
-}
+pub type ShortWins { waiting: SortedMap<(Size, List<Id>), ()>, pub readonly ways: ProofOnly<Ways> }
   claim @waiting.is_valid() and are_distinct(@ways.nodes)
   claim every key: (Size, List<Id>) {
     if @waiting.has(key) {
@@ -114,7 +111,9 @@ pub fn ShortWins.remove(edit self, ids: [Id]) {
 // Returns the shortest, if it has fewer than this many moves.
 pub fn ShortWins.shortest_under(self, moves: Size) -> List<Id>? {
   claim if result is some(ids) {
-    ids.size <= moves and @have_at_least(ids.size - 1) and every id in ids { is_node(@ways.nodes, id) }
+    ids.size <= moves
+      and @have_at_least(ids.size - 1)
+      and every id in ids { is_node(@ways.nodes, id) }
   } else {
     @have_at_least(moves)
   }

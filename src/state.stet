@@ -97,6 +97,15 @@ pub spec fn State.is_well_filed(self) -> Bool {
 
 pub proof fn a_new_state_is_well_filed() { claim State {}.is_well_filed() }
 
+// Each attempt that was won in `earlier` still is, unless it has been discarded.
+pub spec fn State.keeps_wins(self, earlier: State) -> Bool {
+  every id: Text {
+    if inside(earlier.attempts.row(id)) is some(was) and inside(@attempts.row(id)) is some(now) {
+      was.progress.outcome is not :won or now.progress.outcome is :won
+    }
+  }
+}
+
 pub const database = saved_state.Database<State>.new()
 
 pub State is saved_state.Stored {
@@ -150,9 +159,10 @@ pub State is saved_state.Stored {
       message: "You have too many attempts.",
     )
 
-    // This is proved of every route, and never runs. Only state.tests skips the proof.
+    // These are proved of every route, and never run. Only state.tests skips the proof.
     if not tx.skips_proof {
       proved require if before.is_well_filed() { after.is_well_filed() }
+      proved require after.keeps_wins(before)
     }
   }
 }
