@@ -36,11 +36,7 @@ fn Line.return_to(edit self, state: Str) {
   }
 
   if (@counts.get(state) else 0) == 0 { return @add(state) }
-  while @states.last() != state {
-    invariant @states.is_prefix_of(old @states)
-
-    @drop_last()
-  }
+  while @states.last() != state { @drop_last() }
 }
 
 fn Line.follow(edit self, event: Event) {

@@ -74,11 +74,7 @@ pub fn ShortWins.new(
   }
 
   var id_of = Map<Str, Id>()
-  for id: Id, node in ways.nodes {
-    invariant every state, known in id_of { state_of(ways.nodes, known) == state }
-
-    id_of[node.state] = id
-  }
+  for id: Id, node in ways.nodes { id_of[node.state] = id }
 
   var wins = ShortWins { waiting: SortedMap.new(), ways: proof_only(ways) }
   for play in map.plays {

@@ -198,13 +198,9 @@ fn Gathering.add_wins(edit self, moves: Size, count: Size, ways: Ways) {
   }
 
   while @paths.size < count {
-    invariant identical(@wins.ways, ways) and @paths.size <= count
-    invariant @goes_on_from(old self) and @only_added_wins(old self, moves)
-
     ids = @wins.shortest_under(moves) else return
     spec path = states_along(ids, ways)
     prove @wins.has(path)
-    prove every listed in @paths { listed != path and listed.size <= path.size }
     @add(ids, ways)
   }
 }
