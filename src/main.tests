@@ -6,7 +6,7 @@ import server/request_search
 import server/scenarios { Reply, TestClient, anonymous, as_user, kill, start, wait }
 import server/two_worlds
 import ./play { Event, Move, Outcome }
-import ./scripts { Action, ending_of, events_of, generated_plays }
+import ./scripts { Action, ending_of, events_of, generated_script }
 
 const r1 = "/levels/twelve/revisions/r1"
 const r2 = "/levels/twelve/revisions/r2"
@@ -60,7 +60,7 @@ fn member_path(viewer: TestClient, name: Str) -> Text {
 test "a new admin removes the one who has left" with scenarios {
   with_team((dee, _, _, _) => {
     boss = log_in("boss")
-    play(boss, [usual_win])
+    _ = play(boss, usual_win)
     summary = dee.get(r1).body
     restart_with_admin("chief")
     chief = log_in("chief")
@@ -156,17 +156,34 @@ fn with_level(scenario: fn()) {
   })
 }
 
-// Begins an attempt at level twelve, and returns its path.
-fn begin(player: TestClient, revision: Str = "r1") -> Text {
-  body = json.object().put("level", "twelve").put("revision", revision).finish()
-  "/attempts/{player.post("/attempts", body).text_at("id")}"
+// Begins an attempt, and returns its id.
+fn begin(player: TestClient, revision: Str = "r1", level: Str = "twelve") -> Text {
+  body = json.object().put("level", level).put("revision", revision).finish()
+  player.post("/attempts", body).text_at("id")
+}
+
+fn send_events(player: TestClient, attempt: Str, offset: Int, events: [Event]) -> Reply {
+  batch = json.object().put("offset", offset).put("events", copy events)
+  player.post("/attempts/{attempt}/events", batch.finish())
+}
+
+// Sends a script's events as one batch. The player is in the state `from`.
+fn send(player: TestClient, attempt: Str, offset: Int, script: Str, from: Str = "s") -> Reply {
+  send_events(player, attempt, offset, events_of(script, from))
+}
+
+// Makes an attempt of a script, which may be empty, and returns its id.
+fn play(player: TestClient, script: Str, revision: Str = "r1") -> Text {
+  attempt = begin(player, revision)
+  if not script.is_blank() { expect send(player, attempt, 0, script).status() == 200 }
+  attempt
 }
 
 test "an attempt begins at the start of a declared revision, which then can't move" with scenarios {
   with_level(() => {
     (boss, ann) = (log_in("boss"), new_member("ann", "tester"))
     expect ann.post("/attempts", `{"level":"twelve","revision":"r3"}`).status() == 404
-    expect ann.get(begin(ann)).text_at("state") == "s"
+    expect ann.get("/attempts/{begin(ann)}").text_at("state") == "s"
 
     expect boss.put(r1, `{"start":"t","intended_moves":4}`).status() == 409
     expect boss.put(r2, `{"start":"t","intended_moves":4}`).status() == 200
@@ -178,18 +195,14 @@ test "a tester sees only their own attempts, and a designer sees everyone's" wit
     (ann, bo) = (new_member("ann", "tester"), new_member("bo", "tester"))
     dee = new_member("dee", "designer")
     (anns, bos) = (begin(ann), begin(bo, "r2"))
-    expect bo.get(anns).status() == 404 and dee.get(anns).status() == 200
-    expect bo.get("/attempts").json_at("items") == "[{bo.get(bos).body}]"
+    expect bo.get("/attempts/{anns}").status() == 404
+      and dee.get("/attempts/{anns}").status() == 200
+    expect bo.get("/attempts").json_at("items") == "[{bo.get("/attempts/{bos}").body}]"
     expect dee.get("/attempts").int_at("items.size") == 2
     expect dee.get("/attempts?level=twelve&revision=r1").json_at("items")
-      == "[{ann.get(anns).body}]"
+      == "[{ann.get("/attempts/{anns}").body}]"
     expect dee.get("/attempts?level=one").int_at("items.size") == 0
   })
-}
-
-fn send(player: TestClient, attempt: Str, offset: Int, script: Str, from: Str = "s") -> Reply {
-  batch = json.object().put("offset", offset).put("events", events_of(script, from))
-  player.post("{attempt}/events", batch.finish())
 }
 
 test "events are read back as they were sent, even after a kill" with scenarios {
@@ -199,13 +212,15 @@ test "events are read back as they were sent, even after a kill" with scenarios 
     first = `{"type":"move","before":"s","after":"a"},{"type":"undo","before":"a","after":"s"}`
     second =
       `{"type":"restart"},{"type":"move","before":"s","after":"b"},{"type":"win","state":"b"}`
-    expect ann.post("{attempt}/events", `{"offset":0,"events":[` + first + "]}").status() == 200
-    expect ann.post("{attempt}/events", `{"offset":2,"events":[` + second + "]}").status() == 200
+    expect ann.post("/attempts/{attempt}/events", `{"offset":0,"events":[` + first + "]}").status()
+      == 200
+    expect ann.post("/attempts/{attempt}/events", `{"offset":2,"events":[` + second + "]}").status()
+      == 200
 
     kill()
     start([])
-    expect ann.get("{attempt}/events").json_at("events") == "[{first},{second}]"
-    shown = ann.get(attempt)
+    expect ann.get("/attempts/{attempt}/events").json_at("events") == "[{first},{second}]"
+    shown = ann.get("/attempts/{attempt}")
     expect shown.text_at("outcome") == "won" and shown.int_at("event_count") == 5
   })
 }
@@ -218,7 +233,7 @@ test "a batch that doesn't follow on is refused whole, and a retry changes nothi
     expect send(ann, attempt, 1, "a").text_at("error") == "wrong_offset"
     expect send(ann, attempt, 0, "b", from: "a").text_at("error") == "wrong_state"
     expect send(ann, attempt, 0, "a win b").text_at("error") == "already_over"
-    expect ann.get("{attempt}/events").int_at("events.size") == 0
+    expect ann.get("/attempts/{attempt}/events").int_at("events.size") == 0
 
     for _ in 0..2 {
       expect send(ann, attempt, 0, "a undo:s").int_at("event_count") == 2
@@ -236,8 +251,8 @@ test "nobody adds to another's attempt, and no other tester reads its events" wi
     (boss, bo) = (log_in("boss"), new_member("bo", "tester"))
     attempt = begin(new_member("ann", "tester"))
     expect send(bo, attempt, 0, "a").status() == 404 and send(boss, attempt, 0, "a").status() == 403
-    expect bo.get("{attempt}/events").status() == 404
-      and boss.get("{attempt}/events").status() == 200
+    expect bo.get("/attempts/{attempt}/events").status() == 404
+      and boss.get("/attempts/{attempt}/events").status() == 200
   })
 }
 
@@ -246,7 +261,7 @@ test "a silent player has given up, until they come back" with scenarios {
     ann = new_member("ann", "tester")
     attempt = begin(ann)
     wait(31m)
-    expect ann.get(attempt).text_at("outcome") == "gave_up"
+    expect ann.get("/attempts/{attempt}").text_at("outcome") == "gave_up"
     expect send(ann, attempt, 0, "a").text_at("outcome") == "playing"
   })
 }
@@ -260,7 +275,7 @@ test "when two batches race for one offset, only one is kept" with scenarios {
       () => tasks.map_index(2, i => send(ann, attempt, 0, "a{i} restart").status()),
     )
     expect statuses.has(200) and statuses.has(409)
-    expect ann.get("{attempt}/events").int_at("events.size") == 2
+    expect ann.get("/attempts/{attempt}/events").int_at("events.size") == 2
   })
 }
 
@@ -269,39 +284,30 @@ test "whatever fails, accepted events are kept, and a retry doesn't count them t
   set_time_limit(5m)
   with_level(() => {
     players = [new_member("ann", "tester"), new_member("bo", "tester")]
-    paths = players.map(player => begin(player))
-    replies = simulate(() => tasks.map_index(2, i => send(players[i], paths[i], 0, "a undo:s")))
+    attempts = players.map(player => begin(player))
+    replies = simulate(() => tasks.map_index(2, i => send(players[i], attempts[i], 0, "a undo:s")))
 
     for i, player in players {
       if replies[i].end is :status(200) {
-        expect player.get("{paths[i]}/events").int_at("events.size") == 2
+        expect player.get("/attempts/{attempts[i]}/events").int_at("events.size") == 2
       }
 
-      expect send(player, paths[i], 0, "a undo:s").int_at("event_count") == 2
-      expect player.get("{paths[i]}/events").int_at("events.size") == 2
+      expect send(player, attempts[i], 0, "a undo:s").int_at("event_count") == 2
+      expect player.get("/attempts/{attempts[i]}/events").int_at("events.size") == 2
     }
   })
-}
-
-// Makes an attempt for each script.
-fn play(player: TestClient, scripts: [Text], revision: Str = "r1") {
-  for script in scripts {
-    expect send(player, begin(player, revision), 0, script).status() == 200
-  }
 }
 
 test "a solution merges testers' moves, but never another revision's or level's" with scenarios {
   with_level(() => {
     (boss, ann, bo) = (log_in("boss"), new_member("ann", "tester"), new_member("bo", "tester"))
-    play(ann, ["a b c d win"])
-    play(bo, ["c pit quit", "a"])
+    _ = play(ann, "a b c d win")
+    for script in ["c pit quit", "a"] { _ = play(bo, script) }
 
     // These have the same state IDs, and names that begin like r1's.
     for (level, revision) in [("twelve", "r10"), ("twelve-b", "r1")] {
       expect boss.put("/levels/{level}/revisions/{revision}", four_moves).status() == 201
-      begun =
-        bo.post("/attempts", json.object().put("level", level).put("revision", revision).finish())
-      expect send(bo, "/attempts/{begun.text_at("id")}", 0, "d pit win").status() == 200
+      expect send(bo, begin(bo, revision, level), 0, "d pit win").status() == 200
     }
 
     expect boss.get("{r1}/solution").body
@@ -324,8 +330,8 @@ fn column(page: Reply, field: Str) -> List<Text> {
 
 test "the graph lists each state with its distance, and each move" with scenarios {
   with_level(() => {
-    boss = log_in("boss")
-    play(new_member("ann", "tester"), ["pit undo:s pit restart a win", "pit quit"])
+    (boss, ann) = (log_in("boss"), new_member("ann", "tester"))
+    for script in ["pit undo:s pit restart a win", "pit quit"] { _ = play(ann, script) }
     states = boss.get("{r1}/states")
     expect column(states, "state") == ["s", "pit", "a"]
     expect states.int_at("items.0.distance") == 1 and states.int_at("items.2.wins") == 1
@@ -341,8 +347,8 @@ test "the graph lists each state with its distance, and each move" with scenario
 
 test "give-ups count quits and silence, commonest first" with scenarios {
   with_level(() => {
-    boss = log_in("boss")
-    play(new_member("ann", "tester"), ["a quit", "b", "a b", "c win"])
+    (boss, ann) = (log_in("boss"), new_member("ann", "tester"))
+    for script in ["a quit", "b", "a b", "c win"] { _ = play(ann, script) }
     expect column(boss.get("{r1}/give-ups"), "state") == ["a"]
 
     wait(30m)
@@ -355,7 +361,7 @@ test "a winner whose events there was no room for hasn't given up, even after a 
     with scenarios {
   with_level(() => {
     (boss, ann) = (log_in("boss"), new_member("ann", "tester"))
-    play(ann, ["restart ".repeat(49_998) + "a win"])
+    _ = play(ann, "restart ".repeat(49_998) + "a win")
     expect send(ann, begin(ann), 0, "a win").text_at("error") == "player_full"
 
     kill()
@@ -387,7 +393,7 @@ fn expect_outcomes(player: TestClient, boss: TestClient, outcomes: [Outcome]) {
 test "an attempt is cut off from a quota's refusal until new events are accepted" with scenarios {
   with_level(() => {
     (boss, ann) = (log_in("boss"), new_member("ann", "tester"))
-    play(ann, ["restart ".repeat(49_997) + "quit"])
+    _ = play(ann, "restart ".repeat(49_997) + "quit")
     attempt = begin(ann)
     expect send(ann, attempt, 0, "a w win").text_at("error") == "player_full"
     expect_outcomes(ann, boss, [:cut_off, :gave_up])
@@ -418,19 +424,19 @@ test "a player whom a full revision cut off goes on once there's room" with scen
   with_level(() => {
     boss = log_in("boss")
     for i in 0..10 {
-      play(new_member("tester{i}", "tester"), ["restart ".repeat(49_999) + "win"])
+      _ = play(new_member("tester{i}", "tester"), "restart ".repeat(49_999) + "win")
     }
 
     (last, attempt) = (boss.get("/attempts").text_at("items.0.id"), begin(boss))
     retrier = boss.with_header("idempotency-key", "first-batch")
     expect send(retrier, attempt, 0, "a").text_at("error") == "revision_full"
     wait(30m)
-    expect boss.get(attempt).text_at("outcome") == "cut_off"
+    expect boss.get("/attempts/{attempt}").text_at("outcome") == "cut_off"
 
     expect boss.delete("/attempts/{last}").status() == 204
     expect send(retrier, attempt, 0, "a").status() == 200
     wait(30m)
-    expect boss.get(attempt).text_at("outcome") == "gave_up"
+    expect boss.get("/attempts/{attempt}").text_at("outcome") == "gave_up"
   })
 }
 
@@ -439,7 +445,7 @@ test "a batch that fits leaves nobody cut off, though it races with one that doe
   set_time_limit(5m)
   with_level(() => {
     boss = log_in("boss")
-    play(boss, ["restart ".repeat(49_999)])
+    _ = play(boss, "restart ".repeat(49_999))
     attempt = begin(boss)
     statuses = simulate(
       only: [],
@@ -447,7 +453,7 @@ test "a batch that fits leaves nobody cut off, though it races with one that doe
     )
     expect statuses == [409, 200]
     wait(30m)
-    expect boss.get(attempt).text_at("outcome") == "gave_up"
+    expect boss.get("/attempts/{attempt}").text_at("outcome") == "gave_up"
   })
 }
 
@@ -463,7 +469,7 @@ test "a player has given up only if their last batch was kept, and wasn't a win"
   set_time_limit(5m)
   with_level(() => {
     (boss, ann) = (log_in("boss"), new_member("ann", "tester"))
-    play(ann, ["restart ".repeat(49_996 - room) + "a win"])
+    _ = play(ann, "restart ".repeat(49_996 - room) + "a win")
     attempt = begin(ann)
     expect send(ann, attempt, 0, "pit deep").status() == 200
 
@@ -495,7 +501,7 @@ test "a player has given up only if their last batch was kept, and wasn't a win"
     wait(30m)
     gave_up = if outcome is :gave_up { 1 } else { 0 }
     expect_outcomes(ann, boss, [outcome, :won])
-    expect ann.get("{attempt}/events").int_at("events.size") == 2 + kept
+    expect ann.get("/attempts/{attempt}/events").int_at("events.size") == 2 + kept
     expect boss.get("{r1}/give-ups").int_at("items.size") == gave_up
     expect boss.get("{r1}/wrong-turns").int_at("items.0.gave_up") == gave_up
   })
@@ -504,15 +510,15 @@ test "a player has given up only if their last batch was kept, and wasn't a win"
 test "testers who play at the same time are all merged" with scenarios {
   with_level(() => {
     testers = [new_member("ann", "tester"), new_member("bo", "tester")]
-    _ = simulate(only: [], () => tasks.map_index(2, i => play(testers[i], ["a b{i} win"])))
+    _ = simulate(only: [], () => tasks.map_index(2, i => play(testers[i], "a b{i} win")))
     expect column(log_in("boss").get("{r1}/moves"), "attempts") == ["2", "1", "1"]
   })
 }
 
 test "a designer sees the common wrong turns, and the traps" with scenarios {
   with_level(() => {
-    boss = log_in("boss")
-    play(new_member("ann", "tester"), ["slip undo:s a win", "slip undo:s pit p q quit"])
+    (boss, ann) = (log_in("boss"), new_member("ann", "tester"))
+    for script in ["slip undo:s a win", "slip undo:s pit p q quit"] { _ = play(ann, script) }
     expect column(boss.get("{r1}/wrong-turns"), "after") == ["slip", "pit"]
     expect boss.get("{r1}/traps").json_at("items")
       == `[{"before":"s","after":"pit","after_status":"unproven","attempts":1,"times":1,`
@@ -523,10 +529,11 @@ test "a designer sees the common wrong turns, and the traps" with scenarios {
 test "a designer sees a shortcut that no one tester played" with scenarios {
   with_level(() => {
     boss = log_in("boss")
-    play(new_member("ann", "tester"), ["a b c d win"])
+    _ = play(new_member("ann", "tester"), "a b c d win")
     expect boss.get("{r1}/shortcuts").body == `{"items":[],"next":null,"may_be_incomplete":false}`
 
-    play(new_member("bo", "tester"), ["x c quit", "c quit"])
+    bo = new_member("bo", "tester")
+    for script in ["x c quit", "c quit"] { _ = play(bo, script) }
     expect boss.get("{r1}/shortcuts?limit=1").body
       == `{"items":[{"moves":2,"moves_saved":2,"path":["s","c","d"]}],`
         + `"next":"1","may_be_incomplete":false}`
@@ -543,7 +550,7 @@ test "a shortcut that ties with a detour has its place in the pages" with scenar
   with_level(() => {
     boss = log_in("boss")
     expect boss.put(r1, `{"start":"s","intended_moves":5}`).status() == 200
-    play(boss, ["b a w win", "a b c w win"])
+    for script in ["b a w win", "a b c w win"] { _ = play(boss, script) }
 
     first = boss.get("{r1}/shortcuts?limit=3")
     expect column(first, "moves") == ["2", "3", "3"] and first.json_at("next") == `"3"`
@@ -562,8 +569,8 @@ test "a tester's own short win is a shortcut, though no move's shortest way take
   in_order = each(scripts, scripts.reversed())
   with_team((dee, ann, bob, _) => {
     expect dee.put(r1, ten_moves).status() == 200
-    play(ann, in_order[..1])
-    play(bob, in_order[1..])
+    _ = play(ann, in_order[0])
+    _ = play(bob, in_order[1])
 
     (whole, first) = (dee.get("{r1}/shortcuts"), dee.get("{r1}/shortcuts?limit=2"))
     expect rows(whole, "path") == three_ways and rows(first, "path") == three_ways[..2]
@@ -580,10 +587,10 @@ test "a tester's own short win is a shortcut, though no move's shortest way take
 test "a win is listed once, without its restarts, undos and loops" with scenarios {
   with_team((dee, ann, bob, _) => {
     expect dee.put(r1, ten_moves).status() == 200
-    play(ann, ["b s w win"])
-    play(bob, ["p restart a q undo:a b c b c d w win"])
+    _ = play(ann, "b s w win")
+    _ = play(bob, "p restart a q undo:a b c b c d w win")
     expect rows(dee.get("{r1}/shortcuts"), "path") == three_ways
-    play(dee, ["a b c d w win"])
+    _ = play(dee, "a b c d w win")
     expect rows(dee.get("{r1}/shortcuts"), "path") == three_ways
   })
 }
@@ -591,10 +598,10 @@ test "a win is listed once, without its restarts, undos and loops" with scenario
 test "a win is no shortcut if only an undo ever made one of its steps" with scenarios {
   with_team((dee, ann, bob, _) => {
     expect dee.put(r1, ten_moves).status() == 200
-    play(ann, ["b s w win"])
-    play(bob, ["a undo:z b c d w win"])
+    _ = play(ann, "b s w win")
+    _ = play(bob, "a undo:z b c d w win")
     expect rows(dee.get("{r1}/shortcuts"), "path") == three_ways[..2]
-    play(ann, ["a z quit"])
+    _ = play(ann, "a z quit")
     expect rows(dee.get("{r1}/shortcuts"), "path") == three_ways[..2] + ["[s,a,z,b,c,d,w]"]
   })
 }
@@ -604,13 +611,13 @@ test "a win is no shortcut if only an undo ever made one of its steps" with scen
 fn play_beside_a_room(boss: TestClient, side: Size) {
   expect boss.put(r1, `{"start":"s","intended_moves":1000}`).status() == 200
   long_way = List.filled_by(899, i => "p{i + 1}").join(" ")
-  play(boss, ["w win", "{long_way} w win", "0.0 s"])
+  for script in ["w win", "{long_way} w win", "0.0 s"] { _ = play(boss, script) }
 
   testers = ["ann", "bo", "cy"].map(name => new_member(name, "tester"))
   for line in 0..side {
     across = List.filled_by(side, i => "{line}.{i}")
     down = List.filled_by(side, i => "{i}.{line}")
-    play(testers[line % 3], ["{there_and_back(across)} {there_and_back(down)}"])
+    _ = play(testers[line % 3], "{there_and_back(across)} {there_and_back(down)}")
   }
 }
 
@@ -626,7 +633,7 @@ test "a list of shortcuts that a huge room cut short says so, even past its end"
     play_beside_a_room(boss, 160)
 
     // This makes a shortcut of 901 moves. Nobody won by it, so it's the one that's lost.
-    play(boss, ["p0 p1"])
+    _ = play(boss, "p0 p1")
     page = boss.get("{r1}/shortcuts")
     expect rows(page, "moves moves_saved path.1") == ["1 999 w", "900 100 p1"]
     expect page.json_at("next") == "null" and page.json_at("may_be_incomplete") == "true"
@@ -653,13 +660,15 @@ test "a small room cuts nothing short, and a page that's merely full gives no wa
 test "a discarded attempt leaves the map, and a removed tester's attempts stay" with scenarios {
   with_level(() => {
     (boss, ann) = (log_in("boss"), new_member("ann", "tester"))
-    play(ann, ["a b c d win"])
+    _ = play(ann, "a b c d win")
     cheat = begin(ann)
     player = send(ann, cheat, 0, "a d win").text_at("player")
     expect boss.get(r1).int_at("shortest_moves") == 2
 
-    expect ann.delete(cheat).status() == 403 and boss.delete(cheat).status() == 204
-    expect ann.get(cheat).status() == 404 and boss.delete(cheat).status() == 404
+    expect ann.delete("/attempts/{cheat}").status() == 403
+      and boss.delete("/attempts/{cheat}").status() == 204
+    expect ann.get("/attempts/{cheat}").status() == 404
+      and boss.delete("/attempts/{cheat}").status() == 404
     expect boss.delete("/members/{player}").status() == 204
     expect boss.get(r1).int_at("shortest_moves") == 4
   })
@@ -674,11 +683,6 @@ fn with_team(scenario: fn(TestClient, TestClient, TestClient, TestClient)) {
     testers = ["ann", "bob", "cat"].map(name => new_member(name, "tester"))
     scenario(new_member("dee", "designer"), testers[0], testers[1], testers[2])
   })
-}
-
-// Makes an attempt at r1, and returns its id.
-fn played(player: TestClient, script: Str) -> Text {
-  send(player, begin(player), 0, script).text_at("id")
 }
 
 // Each row of r1's reasons, as its fields in order and then its examples, without quotes.
@@ -703,8 +707,8 @@ fn players_and_lost(designer: TestClient) -> (Int, Int) {
 
 test "a give-up is blamed on the move that strayed, by the map as it is now" with scenarios {
   with_team((dee, ann, bob, _) => {
-    play(dee, [usual_win])
-    (anns, bobs) = (played(ann, "a pit hole restart quit"), played(bob, "a pit quit"))
+    _ = play(dee, usual_win)
+    (anns, bobs) = (play(ann, "a pit hole restart quit"), play(bob, "a pit quit"))
     expect dee.get(reasons_path).body
       == `{"items":[{"kind":"strayed","before":"a","state":"pit","distance":null,"attempts":2,`
         + `"gave_up":2,"players":2,"players_lost":2,"examples":[`
@@ -717,11 +721,11 @@ test "a give-up is blamed on the move that strayed, by the map as it is now" wit
     give_ups = dee.get("{r1}/give-ups")
     expect column(give_ups, "state") == ["s", "pit"] and column(give_ups, "gave_up") == ["1", "1"]
 
-    play(ann, [usual_win])
+    _ = play(ann, usual_win)
     one_row = "strayed a pit null 2 2 2 1 {bobs}@1 {anns}@1"
     expect reason_rows(dee) == [one_row] and players_and_lost(dee) == (3, 1)
 
-    way_out = played(dee, "a pit b w win")
+    way_out = play(dee, "a pit b w win")
     expect reason_rows(dee)
       == ["wandering a pit 2 3 1 1 1 {bobs}@1", "strayed pit hole null 1 1 1 0 {anns}@2"]
     expect dee.delete("/attempts/{way_out}").status() == 204
@@ -735,9 +739,9 @@ test "a give-up is blamed on the move that strayed, by the map as it is now" wit
 
 test "someone who could still win was wandering, or else on course" with scenarios {
   with_team((dee, ann, bob, cat) => {
-    play(dee, ["a x y x a b w win"])
-    (anns, bobs) = (played(ann, "a x y quit"), played(bob, "a x y x quit"))
-    cats = played(cat, "a x a b undo:a restart s quit")
+    _ = play(dee, "a x y x a b w win")
+    (anns, bobs) = (play(ann, "a x y quit"), play(bob, "a x y x quit"))
+    cats = play(cat, "a x a b undo:a restart s quit")
     expect reason_rows(dee)
       == ["wandering a x 3 4 2 2 2 {bobs}@1 {anns}@1", "on_course null b 1 2 1 1 1 {cats}@3"]
   })
@@ -745,8 +749,8 @@ test "someone who could still win was wandering, or else on course" with scenari
 
 test "no move is blamed on a revision that nobody has won" with scenarios {
   with_team((dee, ann, bob, cat) => {
-    (anns, bobs) = (played(ann, "p q restart quit"), played(bob, "quit"))
-    cats = played(cat, "s restart quit")
+    (anns, bobs) = (play(ann, "p q restart quit"), play(bob, "quit"))
+    cats = play(cat, "s restart quit")
     expect reason_rows(dee) == [
       "never_moved null s null 3 2 2 2 {cats}@null {bobs}@null",
       "no_known_way null q null 1 1 1 1 {anns}@1",
@@ -756,9 +760,9 @@ test "no move is blamed on a revision that nobody has won" with scenarios {
 
 test "only the last try is judged, and an undo is never blamed" with scenarios {
   with_team((dee, ann, bob, cat) => {
-    play(dee, [usual_win])
-    (anns, bobs) = (played(ann, "a pit undo:a pit quit"), played(bob, "a pit restart a quit"))
-    cats = played(cat, "a undo:z y quit")
+    _ = play(dee, usual_win)
+    (anns, bobs) = (play(ann, "a pit undo:a pit quit"), play(bob, "a pit restart a quit"))
+    cats = play(cat, "a undo:z y quit")
     expect reason_rows(dee) == [
       "no_known_way null y null 1 1 1 1 {cats}@2",
       "on_course null a 2 4 1 1 1 {bobs}@3",
@@ -769,9 +773,9 @@ test "only the last try is judged, and an undo is never blamed" with scenarios {
 
 test "reasons are ranked by people and not attempts, in pages, for designers only" with scenarios {
   with_team((dee, ann, bob, cat) => {
-    play(dee, [usual_win])
-    anns = List.filled_by(4, _ => played(ann, "p quit"))
-    (bobs, cats) = (played(bob, "a pit quit"), played(cat, "a pit quit"))
+    _ = play(dee, usual_win)
+    anns = List.filled_by(4, _ => play(ann, "p quit"))
+    (bobs, cats) = (play(bob, "a pit quit"), play(cat, "a pit quit"))
     first = "strayed a pit null 2 2 2 2 {cats}@1 {bobs}@1"
     second = "strayed s p null 4 4 1 1 {anns[3]}@0 {anns[2]}@0 {anns[1]}@0"
     expect reason_rows(dee) == [first, second]
@@ -785,8 +789,8 @@ test "reasons are ranked by people and not attempts, in pages, for designers onl
 
 test "a silent player has a reason, until they come back" with scenarios {
   with_team((dee, ann, _, _) => {
-    play(dee, [usual_win])
-    anns = played(ann, "a pit")
+    _ = play(dee, usual_win)
+    anns = play(ann, "a pit")
     expect dee.get(reasons_path).body == `{"items":[],"next":null}`
     expect players_and_lost(dee) == (2, 0)
 
@@ -794,16 +798,16 @@ test "a silent player has a reason, until they come back" with scenarios {
     expect reason_rows(dee) == ["strayed a pit null 1 1 1 1 {anns}@1"]
     expect players_and_lost(dee) == (2, 1)
 
-    expect send(ann, "/attempts/{anns}", 2, "undo:a", from: "pit").status() == 200
+    expect send(ann, anns, 2, "undo:a", from: "pit").status() == 200
     expect reason_rows(dee).is_empty() and players_and_lost(dee) == (2, 0)
   })
 }
 
 test "an attempt that was cut off has no reason" with scenarios {
   with_team((dee, ann, _, _) => {
-    play(dee, [usual_win])
-    (first, second) = (played(ann, "restart ".repeat(49_997) + "quit"), played(ann, "a pit"))
-    refusal = send(ann, "/attempts/{second}", 2, "quit")
+    _ = play(dee, usual_win)
+    (first, second) = (play(ann, "restart ".repeat(49_997) + "quit"), play(ann, "a pit"))
+    refusal = send(ann, second, 2, "quit")
     expect refusal.status() == 409 and refusal.text_at("error") == "player_full"
 
     only_row = "never_moved null s 3 3 1 1 1 {first}@null"
@@ -815,10 +819,10 @@ test "an attempt that was cut off has no reason" with scenarios {
 
 test "examples go by when their attempts began, and count events across batches" with scenarios {
   with_team((dee, ann, bob, _) => {
-    play(dee, [usual_win])
-    (anns, bobs) = (played(ann, "a restart"), played(bob, "pit quit"))
+    _ = play(dee, usual_win)
+    (anns, bobs) = (play(ann, "a restart"), play(bob, "pit quit"))
     wait(1m)
-    expect send(ann, "/attempts/{anns}", 2, "s pit quit").status() == 200
+    expect send(ann, anns, 2, "s pit quit").status() == 200
     expect reason_rows(dee) == ["strayed s pit null 2 2 2 2 {bobs}@0 {anns}@3"]
   })
 }
@@ -842,8 +846,8 @@ fn rows(page: Reply, fields: Str) -> List<Text> {
 
 // Has Ann make two attempts at r1 and Bob three, and returns their ids.
 fn play_ann_and_bob(ann: TestClient, bob: TestClient) -> (List<Text>, List<Text>) {
-  anns = ["a pit hole restart quit", usual_win].map(script => played(ann, script))
-  (anns, ["a pit quit", "p q quit", usual_win].map(script => played(bob, script)))
+  anns = ["a pit hole restart quit", usual_win].map(script => play(ann, script))
+  (anns, ["a pit quit", "p q quit", usual_win].map(script => play(bob, script)))
 }
 
 test "a summary counts one player's attempts" with scenarios {
@@ -923,9 +927,9 @@ test "a report refuses an empty player, and whatever it refuses without one" wit
 
 test "someone with no attempts at a revision has empty reports" with scenarios {
   with_team((dee, ann, _, cat) => {
-    play(ann, ["p quit"])
-    play(cat, ["q"])
-    play(dee, [usual_win], "r2")
+    _ = play(ann, "p quit")
+    _ = play(cat, "q")
+    _ = play(dee, usual_win, "r2")
     expect counts_in(dee.get("{r1}?player={id_of("ann")}")) == [1, 0, 1, 0, 0, 1, 1]
     expect counts_in(dee.get("{r1}?player={id_of("cat")}")) == [1, 0, 0, 1, 0, 1, 0]
     expect counts_in(dee.get("{r2}?player={id_of("dee")}")) == [1, 1, 0, 0, 0, 1, 0]
@@ -940,8 +944,8 @@ test "someone with no attempts at a revision has empty reports" with scenarios {
 
 test "a player who never won is judged by everyone's map" with scenarios {
   with_team((dee, ann, _, _) => {
-    play(dee, ["a x y x a b w win"])
-    anns = played(ann, "a x y quit")
+    _ = play(dee, "a x y x a b w win")
+    anns = play(ann, "a x y quit")
     for_ann = "?player={id_of("ann")}"
     expect dee.get("{r1}{for_ann}").body
       == `{"start":"s","intended_moves":4,"status":"solvable","shortest_moves":3,`
@@ -956,8 +960,8 @@ test "a player who never won is judged by everyone's map" with scenarios {
 
 test "the solution and the shortcuts ignore a player, even an empty one" with scenarios {
   with_team((dee, ann, bob, _) => {
-    play(ann, ["p quit"])
-    play(bob, [usual_win])
+    _ = play(ann, "p quit")
+    _ = play(bob, usual_win)
     for path in ["{r1}/solution", "{r1}/shortcuts"] {
       for id in [id_of("ann"), "nobody", ""] {
         expect dee.get("{path}?player={id}").body == dee.get(path).body
@@ -977,7 +981,7 @@ test "one player's attempts are listed newest first, by level and revision, in p
       expect dee.get(path).body == `{"items":[],"next":null}`
     }
 
-    for player in [bob, ann] { play(player, ["quit"], "r2") }
+    for player in [bob, ann] { _ = play(player, "quit", "r2") }
     expect column(dee.get("{for_bob}&revision=r2"), "player") == [id_of("bob")]
     paged = "{for_bob}&level=twelve&revision=r1&limit=2"
     first = dee.get(paged)
@@ -989,7 +993,7 @@ test "one player's attempts are listed newest first, by level and revision, in p
 
 test "the list of attempts refuses an empty player, though not an empty level" with scenarios {
   with_team((dee, ann, _, _) => {
-    play(ann, [usual_win])
+    _ = play(ann, usual_win)
     for viewer in [dee, ann] {
       expect viewer.get("/attempts?player=").status() == 400
       expect viewer.get("/attempts?level=&revision=").int_at("items.size") == 1
@@ -1012,8 +1016,8 @@ const turn_fields = "before after attempts times mean_wander longest_wander gave
 test "an undo that goes back past a wrong turn ends its wander" with scenarios {
   with_team((dee, ann, _, _) => {
     expect dee.put(r1, `{"start":"s","intended_moves":6}`).status() == 200
-    play(dee, ["a b c d e w win", "a b c d e x w win"])
-    anns = played(ann, "a b c d e x undo:s a b c d quit")
+    for script in ["a b c d e w win", "a b c d e x w win"] { _ = play(dee, script) }
+    anns = play(ann, "a b c d e x undo:s a b c d quit")
     for (query, made, reached) in [("", 2, 3), ("?player={id_of("ann")}", 1, 1)] {
       expect rows(dee.get("{r1}/wrong-turns{query}"), turn_fields) == ["e x {made} {made} 0 0 0"]
       expect dee.get("{r1}/traps{query}").json_at("items") == "[]"
@@ -1024,8 +1028,8 @@ test "an undo that goes back past a wrong turn ends its wander" with scenarios {
 
 test "an undo that leaves a wrong turn on the line is part of its wander" with scenarios {
   with_team((dee, ann, bob, _) => {
-    play(dee, [usual_win])
-    (anns, bobs) = (played(ann, "p q undo:s p q r undo:q quit"), played(bob, "a pit undo:z y quit"))
+    _ = play(dee, usual_win)
+    (anns, bobs) = (play(ann, "p q undo:s p q r undo:q quit"), play(bob, "a pit undo:z y quit"))
     expect rows(dee.get("{r1}/wrong-turns"), turn_fields) == ["s p 1 2 2 3 1", "a pit 1 1 2 2 1"]
     expect reason_rows(dee)
       == ["strayed s p null 1 1 1 1 {anns}@3", "strayed a pit null 1 1 1 1 {bobs}@1"]
@@ -1042,12 +1046,12 @@ fn free_disk() {
 
 test "a winner whom a full disk refuses is cut off, and wins once there's room" with scenarios {
   with_team((dee, ann, _, _) => {
-    play(dee, [usual_win])
-    attempt = "/attempts/{played(ann, "p")}"
+    _ = play(dee, usual_win)
+    attempt = play(ann, "p")
     fill_disk()
     for _ in 0..31 * 6 {
       expect send(ann, attempt, 1, "b w win", from: "p").status() == 507
-      expect ann.get(attempt).text_at("outcome") == "cut_off"
+      expect ann.get("/attempts/{attempt}").text_at("outcome") == "cut_off"
       wait(10s)
     }
 
@@ -1060,20 +1064,20 @@ test "a winner whom a full disk refuses is cut off, and wins once there's room" 
 test "if not even a cut-off can be saved, the reply is 507 and the next try notes it"
     with scenarios {
   with_team((_, ann, _, _) => {
-    attempt = "/attempts/{played(ann, "p")}"
+    attempt = play(ann, "p")
     fill_disk()
     for (fault, outcome) in [(scenarios.DiskFault.full, "playing"), (:ok, "cut_off")] {
       scenarios.set_disk_fault(fault)  // This one refuses even the reserved space.
       wait(10s)
       expect send(ann, attempt, 1, "w win", from: "p").status() == 507
-      expect ann.get(attempt).text_at("outcome") == outcome
+      expect ann.get("/attempts/{attempt}").text_at("outcome") == outcome
     }
   })
 }
 
 test "a full disk takes no win away" with scenarios {
   with_team((dee, ann, _, _) => {
-    attempt = "/attempts/{played(ann, "w win")}"
+    attempt = play(ann, "w win")
     fill_disk()
     expect send(ann, attempt, 2, "quit").status() == 507
     expect_outcomes(ann, dee, [:won])
@@ -1099,11 +1103,11 @@ test "a full disk cuts off just those whose batches were good, though they send 
   set_time_limit(5m)
   with_team((dee, ann, bob, cat) => {
     people = [ann, bob, cat, ann]
-    paths = List.filled_by(crowd.size, i => "/attempts/{played(people[i], "p")}")
+    attempts = List.filled_by(crowd.size, i => play(people[i], "p"))
     fill_disk()
     replies = tasks.map_index(crowd.size, i => {
       player = people[i].with_header("idempotency-key", "batch-{i}")
-      send(player, paths[i], crowd[i].offset, crowd[i].script, crowd[i].from)
+      send(player, attempts[i], crowd[i].offset, crowd[i].script, crowd[i].from)
     })
 
     free_disk()
@@ -1112,7 +1116,7 @@ test "a full disk cuts off just those whose batches were good, though they send 
     wait(30m)
     for i, sent in crowd {
       if sent.outcome is :cut_off { expect replies[i].status() == 507 }
-      shown = dee.get(paths[i])
+      shown = dee.get("/attempts/{attempts[i]}")
       expect shown.text_at("outcome") == sent.outcome.name and shown.int_at("event_count") == 1
     }
   })
@@ -1120,7 +1124,7 @@ test "a full disk cuts off just those whose batches were good, though they send 
 
 test "one quit may follow a win, in the same batch or the next" with scenarios {
   with_team((dee, ann, bob, _) => {
-    (anns, bobs) = ("/attempts/{played(ann, "a")}", "/attempts/{played(bob, "a w win")}")
+    (anns, bobs) = (play(ann, "a"), play(bob, "a w win"))
     for _ in 0..2 {
       for reply in [send(ann, anns, 1, "w win quit", from: "a"), send(bob, bobs, 3, "quit")] {
         expect reply.status() == 200
@@ -1131,7 +1135,8 @@ test "one quit may follow a win, in the same batch or the next" with scenarios {
     kill()
     start([])
     wait(31m)
-    expect ann.get("{anns}/events").json_at("events") == json.encode(events_of("a w win quit"))
+    expect ann.get("/attempts/{anns}/events").json_at("events")
+      == json.encode(events_of("a w win quit"))
     expect counts_in(dee.get(r1)) == [2, 2, 0, 0, 0, 2, 0]
     expect rows(dee.get("{r1}/states"), "state wins gave_up") == ["s 0 0", "a 0 0", "w 2 0"]
     expect dee.get("{r1}/give-ups").json_at("items") == "[]" and reason_rows(dee).is_empty()
@@ -1142,13 +1147,13 @@ test "one quit may follow a win, in the same batch or the next" with scenarios {
       expect send(ann, attempt, 0, script).text_at("error") == "already_over"
     }
 
-    expect ann.get("{attempt}/events").json_at("events") == "[]"
+    expect ann.get("/attempts/{attempt}/events").json_at("events") == "[]"
   })
 }
 
 test "a win stands though there's no room for the quit after it" with scenarios {
   with_team((dee, ann, _, _) => {
-    attempt = "/attempts/{played(ann, "restart ".repeat(49_998) + "w win")}"
+    attempt = play(ann, "restart ".repeat(49_998) + "w win")
     expect send(ann, attempt, 50_000, "quit").text_at("error") == "player_full"
     expect_outcomes(ann, dee, [:won])
   })
@@ -1163,18 +1168,14 @@ type Playtest = List<(Seat, Actions, Outcome)> where it.size <= 8
 // people, and the ids of all four players.
 fn with_playtest(playtest: Playtest, scenario: fn(TestClient, [TestClient], [Text])) {
   with_team((dee, ann, bob, _) => {
-    play(log_in("boss"), ["1 2 3 4 win"])
+    _ = play(log_in("boss"), "1 2 3 4 win")
     people = [ann, bob, dee]
-    for (seat, actions, outcome) in playtest { play_generated(people[seat], actions, outcome) }
+    for (seat, actions, outcome) in playtest {
+      _ = play(people[seat], generated_script(actions, outcome))
+    }
+
     scenario(dee, people, ["ann", "bob", "dee", "boss"].map(name => id_of(name)))
   })
-}
-
-fn play_generated(player: TestClient, actions: Actions, outcome: Outcome) {
-  (attempt, events) = (begin(player), generated_plays([(actions, outcome)])[0].events)
-  if events.is_empty() { return }
-  batch = json.object().put("offset", 0).put("events", events).finish()
-  expect player.post("{attempt}/events", batch).status() == 200
 }
 
 // Adds up one count over several pages, for each row that `key_fields` tell apart.
@@ -1222,7 +1223,10 @@ test "Bob can play every attempt again, and nothing changes for Ann" (playtest: 
     before = paths.map(path => dee.get("{path}?player={ids[0]}").body)
 
     // Ann's own scripts are among them, so that he has a part in each of her rows.
-    for (_, actions, outcome) in playtest { play_generated(people[1], actions, outcome) }
+    for (_, actions, outcome) in playtest {
+      _ = play(people[1], generated_script(actions, outcome))
+    }
+
     expect paths.map(path => dee.get("{path}?player={ids[0]}").body) == before
     expect dee.get("{r1}?player={ids[0]}").int_at("attempts") == playtest.count(it => it.0 == 0)
   })
@@ -1241,10 +1245,9 @@ test "whatever a winner's build sends next, and whether it fits, no report chang
   set_time_limit(5m)
   with_level(() => {
     (boss, ann) = (log_in("boss"), new_member("ann", "tester"))
-    play_generated(ann, actions, :won)
-    attempt = "/attempts/{ann.get("/attempts").text_at("items.0.id")}"
-    won_at = ann.get(attempt).int_at("event_count")
-    if not has_room { play(ann, ["restart ".repeat(50_000 - won_at)]) }
+    attempt = play(ann, generated_script(actions, :won))
+    won_at = ann.get("/attempts/{attempt}").int_at("event_count")
+    if not has_room { _ = play(ann, "restart ".repeat(50_000 - won_at)) }
 
     wait(30m)
     paths = [r1, "{r1}/shortcuts"] + counted_lists.map(list => "{r1}/{list}")
@@ -1263,7 +1266,7 @@ test "whatever a winner's build sends next, and whether it fits, no report chang
     }
 
     wait(30m)
-    expect ann.get(attempt).text_at("outcome") == "won"
+    expect ann.get("/attempts/{attempt}").text_at("outcome") == "won"
     expect paths.map(path => boss.get(path).body) == before
   })
 }
@@ -1274,7 +1277,7 @@ type Word = a | b | c | undo | restart | win
 type Step = send(Slot, Word, Word) | send_twice(Slot, Word) | discard(Slot) | crash
 type Steps = List<Step> where it.size <= 12
 
-data ModelAttempt { path: Text, revision: Text, script: Text = "" }
+data ModelAttempt { id: Text, revision: Text, script: Text = "" }
 
 fn script_of(words: [Word]) -> Text {
   words.map(word => if word is :undo { "undo:b " } else { "{word.name} " }).join("")
@@ -1323,15 +1326,15 @@ test "reports agree with a plain list of the accepted events" (steps: Steps) wit
   with_level(() => {
     (boss, ann) = (log_in("boss"), new_member("ann", "tester"))
     var slots =
-      ["r1", "r1", "r2"].map(revision => ModelAttempt { path: begin(ann, revision), revision })
+      ["r1", "r1", "r2"].map(revision => ModelAttempt { id: begin(ann, revision), revision })
     for step in steps {
       match step {
         :send(slot, first, second) => send_more(ann, edit slots[slot], [first, second], 1)
         :send_twice(slot, word) => send_more(ann, edit slots[slot], [word], 2)
         :discard(slot) => {
-          expect boss.delete(slots[slot].path).status() == 204
+          expect boss.delete("/attempts/{slots[slot].id}").status() == 204
           revision = slots[slot].revision
-          slots[slot] = ModelAttempt { path: begin(ann, revision), revision }
+          slots[slot] = ModelAttempt { id: begin(ann, revision), revision }
         }
         :crash => {
           kill()
@@ -1356,9 +1359,9 @@ fn send_more(player: TestClient, edit attempt: ModelAttempt, words: [Word], time
   script = attempt.script + script_of(words)
   (events, offset) = (events_of(script), events_of(attempt.script).size)
   is_good = not events[..events.size - 1].any(event => event is :win(_))
-  batch = json.object().put("offset", offset).put("events", copy events[offset..]).finish()
   for _ in 0..times {
-    expect player.post("{attempt.path}/events", batch).status() == if is_good { 200 } else { 409 }
+    reply = send_events(player, attempt.id, offset, events[offset..])
+    expect reply.status() == if is_good { 200 } else { 409 }
   }
 
   if is_good { attempt.script = script }
@@ -1371,8 +1374,7 @@ fn set_up_tester(name: Str) -> Customer {
   for script in ["{name}-pit undo:s restart quit", "{name}-goal win", "{name}-state restart"] {
     attempt = begin(tester)
     for offset, event in events_of(script) {
-      batch = json.object().put("offset", offset).put("events", List.filled(1, event))
-      expect tester.post("{attempt}/events", batch.finish()).status() == 200
+      expect send_events(tester, attempt, offset, [event]).status() == 200
     }
   }
 

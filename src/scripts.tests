@@ -65,20 +65,22 @@ fn name_of(place: Place) -> Text {
   if place == 0 { "s" } else { "{place}" }
 }
 
-pub fn generated_plays(attempts: [(List<Action>, Outcome)]) -> List<Play> {
-  plays_of(attempts.map(((actions, outcome)) => {
-    var script = ""
-    for action in actions {
-      script.add(match action {
-        :go(place) => "{name_of(place)} "
-        :go_twice(first, second) => "{name_of(first)} {name_of(second)} "
-        :undo_to(place) => "undo:{name_of(place)} "
-        :restart => "restart "
-      })
-    }
+pub fn generated_script(actions: [Action], outcome: Outcome) -> Text {
+  var script = ""
+  for action in actions {
+    script.add(match action {
+      :go(place) => "{name_of(place)} "
+      :go_twice(first, second) => "{name_of(first)} {name_of(second)} "
+      :undo_to(place) => "undo:{name_of(place)} "
+      :restart => "restart "
+    })
+  }
 
-    script + ending_of(outcome)
-  }))
+  script + ending_of(outcome)
+}
+
+pub fn generated_plays(attempts: [(List<Action>, Outcome)]) -> List<Play> {
+  plays_of(attempts.map(((actions, outcome)) => generated_script(actions, outcome)))
 }
 
 pub table ending_of(outcome: Outcome) -> Str {
