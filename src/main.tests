@@ -51,10 +51,10 @@ fn restart_with_admin(name: Str) {
   start(["ADMIN_NAME={name}", "ADMIN_PASSWORD={name} password"])
 }
 
-fn member_path(viewer: TestClient, name: Str) -> Text {
+// `viewer` has to be a designer or an admin.
+fn id_of(viewer: TestClient, name: Str) -> Text {
   people = viewer.get("/members")
-  at = column(people, "name").find(name) else panic("{name} is a member")
-  "/members/{people.text_at("items.{at}.id")}"
+  rows(people, "id")[rows(people, "name").find(name) else panic("{name} is a member")]
 }
 
 test "a new admin removes the one who has left" with scenarios {
@@ -64,7 +64,7 @@ test "a new admin removes the one who has left" with scenarios {
     summary = dee.get(r1).body
     restart_with_admin("chief")
     chief = log_in("chief")
-    (old_admin, new_admin) = (member_path(dee, "boss"), member_path(dee, "chief"))
+    (old_admin, new_admin) = ("/members/{id_of(dee, "boss")}", "/members/{id_of(dee, "chief")}")
     expect boss.delete(new_admin).status() == 403 and dee.delete(old_admin).status() == 403
     expect chief.delete(new_admin).status() == 403
     expect chief.delete(old_admin).status() == 204
@@ -91,14 +91,14 @@ test "only an admin whom the latest start named removes admins, and never themse
       caller = log_in(name)
       for other in admins {
         if name == named.lower_ascii() and other != name { continue }
-        expect caller.delete(member_path(dee, other)).status() == 403
+        expect caller.delete("/members/{id_of(dee, other)}").status() == 403
       }
     }
 
     if not admins.has(named.lower_ascii()) { return }
     remover = log_in(named.lower_ascii())
     for other in admins.filter(name => name != named.lower_ascii()) {
-      expect remover.delete(member_path(dee, other)).status() == 204
+      expect remover.delete("/members/{id_of(dee, other)}").status() == 204
     }
   })
 }
@@ -323,17 +323,12 @@ test "a solution merges testers' moves, but never another revision's or level's"
   })
 }
 
-// One field of each item on a page.
-fn column(page: Reply, field: Str) -> List<Text> {
-  List.filled_by(Size(page.int_at("items.size")), i => page.text_at("items.{i}.{field}"))
-}
-
 test "the graph lists each state with its distance, and each move" with scenarios {
   with_level(() => {
     (boss, ann) = (log_in("boss"), new_member("ann", "tester"))
     for script in ["pit undo:s pit restart a win", "pit quit"] { _ = play(ann, script) }
     states = boss.get("{r1}/states")
-    expect column(states, "state") == ["s", "pit", "a"]
+    expect rows(states, "state") == ["s", "pit", "a"]
     expect states.int_at("items.0.distance") == 1 and states.int_at("items.2.wins") == 1
     expect states.json_at("items.1")
       == `{"state":"pit","status":"unproven","distance":null,"attempts":2,"visits":3,`
@@ -341,7 +336,7 @@ test "the graph lists each state with its distance, and each move" with scenario
 
     expect boss.get("{r1}/moves?limit=1").body
       == `{"items":[{"before":"s","after":"pit","attempts":2,"times":3}],"next":"1"}`
-    expect column(boss.get("{r1}/moves?from=1"), "after") == ["a"]
+    expect rows(boss.get("{r1}/moves?from=1"), "after") == ["a"]
   })
 }
 
@@ -349,11 +344,10 @@ test "give-ups count quits and silence, commonest first" with scenarios {
   with_level(() => {
     (boss, ann) = (log_in("boss"), new_member("ann", "tester"))
     for script in ["a quit", "b", "a b", "c win"] { _ = play(ann, script) }
-    expect column(boss.get("{r1}/give-ups"), "state") == ["a"]
+    expect rows(boss.get("{r1}/give-ups"), "state") == ["a"]
 
     wait(30m)
-    give_ups = boss.get("{r1}/give-ups")
-    expect column(give_ups, "state") == ["b", "a"] and column(give_ups, "gave_up") == ["2", "1"]
+    expect rows(boss.get("{r1}/give-ups"), "state gave_up") == ["b 2", "a 1"]
   })
 }
 
@@ -377,8 +371,8 @@ fn expect_outcomes(player: TestClient, boss: TestClient, outcomes: [Outcome]) {
   names = outcomes.map(outcome => Text(outcome.name))
   for viewer in [player, boss] {
     listed = viewer.get("/attempts")
-    expect column(listed, "outcome") == names
-    expect column(listed, "id").map(id => viewer.get("/attempts/{id}").text_at("outcome")) == names
+    expect rows(listed, "outcome") == names
+    expect rows(listed, "id").map(id => viewer.get("/attempts/{id}").text_at("outcome")) == names
   }
 
   id = player.get("/attempts").text_at("items.0.player")
@@ -410,8 +404,7 @@ test "an attempt is cut off from a quota's refusal until new events are accepted
     expect_outcomes(ann, boss, [:cut_off, :gave_up])
     expect boss.get("{r1}/moves").json_at("items")
       == `[{"before":"s","after":"a","attempts":1,"times":1}]`
-    give_ups = boss.get("{r1}/give-ups")
-    expect column(give_ups, "state") == ["s"] and column(give_ups, "gave_up") == ["1"]
+    expect rows(boss.get("{r1}/give-ups"), "state gave_up") == ["s 1"]
 
     expect send(ann, attempt, 1, "quit").text_at("outcome") == "gave_up"
     expect send(ann, attempt, 2, "quit").text_at("error") == "already_over"
@@ -511,7 +504,7 @@ test "testers who play at the same time are all merged" with scenarios {
   with_level(() => {
     testers = [new_member("ann", "tester"), new_member("bo", "tester")]
     _ = simulate(only: [], () => tasks.map_index(2, i => play(testers[i], "a b{i} win")))
-    expect column(log_in("boss").get("{r1}/moves"), "attempts") == ["2", "1", "1"]
+    expect rows(log_in("boss").get("{r1}/moves"), "attempts") == ["2", "1", "1"]
   })
 }
 
@@ -519,7 +512,7 @@ test "a designer sees the common wrong turns, and the traps" with scenarios {
   with_level(() => {
     (boss, ann) = (log_in("boss"), new_member("ann", "tester"))
     for script in ["slip undo:s a win", "slip undo:s pit p q quit"] { _ = play(ann, script) }
-    expect column(boss.get("{r1}/wrong-turns"), "after") == ["slip", "pit"]
+    expect rows(boss.get("{r1}/wrong-turns"), "after") == ["slip", "pit"]
     expect boss.get("{r1}/traps").json_at("items")
       == `[{"before":"s","after":"pit","after_status":"unproven","attempts":1,"times":1,`
         + `"mean_wander":2,"longest_wander":2,"gave_up":1}]`
@@ -553,7 +546,7 @@ test "a shortcut that ties with a detour has its place in the pages" with scenar
     for script in ["b a w win", "a b c w win"] { _ = play(boss, script) }
 
     first = boss.get("{r1}/shortcuts?limit=3")
-    expect column(first, "moves") == ["2", "3", "3"] and first.json_at("next") == `"3"`
+    expect rows(first, "moves") == ["2", "3", "3"] and first.json_at("next") == `"3"`
     expect boss.get("{r1}/shortcuts?limit=3&from=3").body
       == `{"items":[{"moves":4,"moves_saved":1,"path":["s","a","b","c","w"]}],`
         + `"next":null,"may_be_incomplete":false}`
@@ -651,7 +644,7 @@ test "a small room cuts nothing short, and a page that's merely full gives no wa
 
     play_beside_a_room(boss, 3)
     pages = ["", "?limit=1", "?from=5"].map(query => boss.get("{r1}/shortcuts{query}"))
-    expect pages.map(page => column(page, "moves").join(" ")) == ["1 900", "1", ""]
+    expect pages.map(page => rows(page, "moves").join(" ")) == ["1 900", "1", ""]
     expect pages.map(page => page.json_at("next")) == ["null", `"1"`, "null"]
     expect pages.all(page => page.json_at("may_be_incomplete") == "false")
   })
@@ -685,24 +678,17 @@ fn with_team(scenario: fn(TestClient, TestClient, TestClient, TestClient)) {
   })
 }
 
-// Each row of r1's reasons, as its fields in order and then its examples, without quotes.
+// The rows of r1's reasons, each with its fields in order and then its examples, as attempt@event.
 fn reason_rows(designer: TestClient, query: Str = "") -> List<Text> {
   page = designer.get("{reasons_path}{query}")
-  List.filled_by(Size(page.int_at("items.size")), i => {
-    fields = "kind before state distance attempts gave_up players players_lost".words()
-      .map(field => page.json_at("items.{i}.{field}"))
-    examples = List.filled_by(Size(page.int_at("items.{i}.examples.size")), n => {
-      example = "items.{i}.examples.{n}"
-      "{page.json_at("{example}.attempt")}@{page.json_at("{example}.event")}"
-    })
+  var listed = rows(page, "kind before state distance attempts gave_up players players_lost")
+  for i in 0..listed.size {
+    for example in rows(page, "attempt event", "items.{i}.examples") {
+      listed[i].add(" {example.replace(" ", "@")}")
+    }
+  }
 
-    (fields + examples).join(" ").replace(`"`, "")
-  })
-}
-
-fn players_and_lost(designer: TestClient) -> (Int, Int) {
-  summary = designer.get(r1)
-  (summary.int_at("players"), summary.int_at("players_lost"))
+  listed
 }
 
 test "a give-up is blamed on the move that strayed, by the map as it is now" with scenarios {
@@ -717,13 +703,13 @@ test "a give-up is blamed on the move that strayed, by the map as it is now" wit
         + `","event":1},{"attempt":"`
         + anns
         + `","event":1}]}],"next":null}`
-    expect players_and_lost(dee) == (3, 2)
-    give_ups = dee.get("{r1}/give-ups")
-    expect column(give_ups, "state") == ["s", "pit"] and column(give_ups, "gave_up") == ["1", "1"]
+    expect counts_in(dee.get(r1), "players players_lost") == [3, 2]
+    expect rows(dee.get("{r1}/give-ups"), "state gave_up") == ["s 1", "pit 1"]
 
     _ = play(ann, usual_win)
     one_row = "strayed a pit null 2 2 2 1 {bobs}@1 {anns}@1"
-    expect reason_rows(dee) == [one_row] and players_and_lost(dee) == (3, 1)
+    expect reason_rows(dee) == [one_row]
+      and counts_in(dee.get(r1), "players players_lost") == [3, 1]
 
     way_out = play(dee, "a pit b w win")
     expect reason_rows(dee)
@@ -792,14 +778,14 @@ test "a silent player has a reason, until they come back" with scenarios {
     _ = play(dee, usual_win)
     anns = play(ann, "a pit")
     expect dee.get(reasons_path).body == `{"items":[],"next":null}`
-    expect players_and_lost(dee) == (2, 0)
+    expect counts_in(dee.get(r1), "players players_lost") == [2, 0]
 
     wait(31m)
     expect reason_rows(dee) == ["strayed a pit null 1 1 1 1 {anns}@1"]
-    expect players_and_lost(dee) == (2, 1)
+    expect counts_in(dee.get(r1), "players players_lost") == [2, 1]
 
     expect send(ann, anns, 2, "undo:a", from: "pit").status() == 200
-    expect reason_rows(dee).is_empty() and players_and_lost(dee) == (2, 0)
+    expect reason_rows(dee).is_empty() and counts_in(dee.get(r1), "players players_lost") == [2, 0]
   })
 }
 
@@ -830,17 +816,14 @@ test "examples go by when their attempts began, and count events across batches"
 const summary_counts = "attempts won gave_up playing cut_off players players_lost"
 const counted_lists = ["states", "moves", "wrong-turns", "traps", "give-ups", "reasons"]
 
-fn id_of(name: Str) -> Text {
-  people = log_in("boss").get("/members")
-  column(people, "id")[column(people, "name").find(name) else panic("{name} is a member")]
+fn counts_in(summary: Reply, names: Str = summary_counts) -> List<Int> {
+  names.words().map(name => summary.int_at(name))
 }
 
-fn counts_in(summary: Reply) -> List<Int> { summary_counts.words().map(it => summary.int_at(it)) }
-
-// Each item on a page, as these fields without quotes.
-fn rows(page: Reply, fields: Str) -> List<Text> {
-  List.filled_by(Size(page.int_at("items.size")), i => {
-    fields.words().map(field => page.json_at("items.{i}.{field}")).join(" ").replace(`"`, "")
+// Each item of a list in the reply, as these fields without quotes.
+fn rows(reply: Reply, fields: Str, list: Str = "items") -> List<Text> {
+  List.filled_by(Size(reply.int_at("{list}.size")), i => {
+    fields.words().map(field => reply.json_at("{list}.{i}.{field}")).join(" ").replace(`"`, "")
   })
 }
 
@@ -853,8 +836,8 @@ fn play_ann_and_bob(ann: TestClient, bob: TestClient) -> (List<Text>, List<Text>
 test "a summary counts one player's attempts" with scenarios {
   with_team((dee, ann, bob, _) => {
     _ = play_ann_and_bob(ann, bob)
-    expect counts_in(dee.get("{r1}?player={id_of("ann")}")) == [2, 1, 1, 0, 0, 1, 0]
-    expect counts_in(dee.get("{r1}?player={id_of("bob")}")) == [3, 1, 2, 0, 0, 1, 0]
+    expect counts_in(dee.get("{r1}?player={id_of(dee, "ann")}")) == [2, 1, 1, 0, 0, 1, 0]
+    expect counts_in(dee.get("{r1}?player={id_of(dee, "bob")}")) == [3, 1, 2, 0, 0, 1, 0]
     expect counts_in(dee.get(r1)) == [5, 2, 3, 0, 0, 2, 0]
   })
 }
@@ -862,7 +845,7 @@ test "a summary counts one player's attempts" with scenarios {
 test "one player's graph has only where they went" with scenarios {
   with_team((dee, ann, bob, _) => {
     _ = play_ann_and_bob(ann, bob)
-    for_ann = "?player={id_of("ann")}"
+    for_ann = "?player={id_of(dee, "ann")}"
     expect rows(dee.get("{r1}/moves{for_ann}"), "before after attempts times")
       == ["s a 2 2", "a pit 1 1", "pit hole 1 1", "a b 1 1", "b w 1 1"]
     expect rows(dee.get("{r1}/states{for_ann}"), "state attempts visits")
@@ -874,20 +857,19 @@ test "one player's graph has only where they went" with scenarios {
 test "one player's wrong turns and traps have only their wanders" with scenarios {
   with_team((dee, ann, bob, _) => {
     _ = play_ann_and_bob(ann, bob)
-    (for_ann, for_bob) = ("?player={id_of("ann")}", "?player={id_of("bob")}")
-    fields = "before after attempts times mean_wander longest_wander gave_up"
-    expect rows(dee.get("{r1}/wrong-turns{for_ann}"), fields) == ["a pit 1 1 1 1 0"]
-    expect rows(dee.get("{r1}/traps{for_ann}"), fields) == ["a pit 1 1 1 1 0"]
-    expect rows(dee.get("{r1}/wrong-turns{for_bob}"), fields)
+    (for_ann, for_bob) = ("?player={id_of(dee, "ann")}", "?player={id_of(dee, "bob")}")
+    expect rows(dee.get("{r1}/wrong-turns{for_ann}"), turn_fields) == ["a pit 1 1 1 1 0"]
+    expect rows(dee.get("{r1}/traps{for_ann}"), turn_fields) == ["a pit 1 1 1 1 0"]
+    expect rows(dee.get("{r1}/wrong-turns{for_bob}"), turn_fields)
       == ["a pit 1 1 0 0 1", "s p 1 1 1 1 1"]
-    expect rows(dee.get("{r1}/traps{for_bob}"), fields) == ["s p 1 1 1 1 1"]
+    expect rows(dee.get("{r1}/traps{for_bob}"), turn_fields) == ["s p 1 1 1 1 1"]
   })
 }
 
 test "one player's reasons have only their examples, in pages" with scenarios {
   with_team((dee, ann, bob, _) => {
     (anns, bobs) = play_ann_and_bob(ann, bob)
-    (for_ann, for_bob) = ("?player={id_of("ann")}", "?player={id_of("bob")}")
+    (for_ann, for_bob) = ("?player={id_of(dee, "ann")}", "?player={id_of(dee, "bob")}")
     expect reason_rows(dee, for_ann) == ["strayed a pit null 1 1 1 0 {anns[0]}@1"]
 
     first = "strayed s p null 1 1 1 0 {bobs[1]}@0"
@@ -902,7 +884,7 @@ test "one player's reasons have only their examples, in pages" with scenarios {
 test "a removed member's reports and attempts stay the same" with scenarios {
   with_team((dee, ann, bob, _) => {
     _ = play_ann_and_bob(ann, bob)
-    id = id_of("bob")
+    id = id_of(dee, "bob")
     paths = [r1, "/attempts"] + counted_lists.map(list => "{r1}/{list}")
     queries = ["?player={id}", "?player={id}&limit=1", "?player={id}&level=one"]
     urls = paths.flat_map(path => queries.map(query => path + query))
@@ -915,7 +897,7 @@ test "a removed member's reports and attempts stay the same" with scenarios {
 test "a report refuses an empty player, and whatever it refuses without one" with scenarios {
   with_team((dee, ann, bob, _) => {
     _ = play_ann_and_bob(ann, bob)
-    for_ann = "?player={id_of("ann")}"
+    for_ann = "?player={id_of(dee, "ann")}"
     for report in [""] + counted_lists.map(list => "/{list}") {
       expect dee.get("{r1}{report}?player=").status() == 400
       expect dee.get("/levels/twelve/revisions/r3{report}{for_ann}").status() == 404
@@ -930,10 +912,10 @@ test "someone with no attempts at a revision has empty reports" with scenarios {
     _ = play(ann, "p quit")
     _ = play(cat, "q")
     _ = play(dee, usual_win, "r2")
-    expect counts_in(dee.get("{r1}?player={id_of("ann")}")) == [1, 0, 1, 0, 0, 1, 1]
-    expect counts_in(dee.get("{r1}?player={id_of("cat")}")) == [1, 0, 0, 1, 0, 1, 0]
-    expect counts_in(dee.get("{r2}?player={id_of("dee")}")) == [1, 1, 0, 0, 0, 1, 0]
-    for id in [id_of("dee"), "nobody"] {
+    expect counts_in(dee.get("{r1}?player={id_of(dee, "ann")}")) == [1, 0, 1, 0, 0, 1, 1]
+    expect counts_in(dee.get("{r1}?player={id_of(dee, "cat")}")) == [1, 0, 0, 1, 0, 1, 0]
+    expect counts_in(dee.get("{r2}?player={id_of(dee, "dee")}")) == [1, 1, 0, 0, 0, 1, 0]
+    for id in [id_of(dee, "dee"), "nobody"] {
       expect counts_in(dee.get("{r1}?player={id}")) == [0, 0, 0, 0, 0, 0, 0]
       for list in counted_lists {
         expect dee.get("{r1}/{list}?player={id}").body == `{"items":[],"next":null}`
@@ -946,7 +928,7 @@ test "a player who never won is judged by everyone's map" with scenarios {
   with_team((dee, ann, _, _) => {
     _ = play(dee, "a x y x a b w win")
     anns = play(ann, "a x y quit")
-    for_ann = "?player={id_of("ann")}"
+    for_ann = "?player={id_of(dee, "ann")}"
     expect dee.get("{r1}{for_ann}").body
       == `{"start":"s","intended_moves":4,"status":"solvable","shortest_moves":3,`
         + `"attempts":1,"won":0,"gave_up":1,"playing":0,"cut_off":0,"players":1,"players_lost":1}`
@@ -963,7 +945,7 @@ test "the solution and the shortcuts ignore a player, even an empty one" with sc
     _ = play(ann, "p quit")
     _ = play(bob, usual_win)
     for path in ["{r1}/solution", "{r1}/shortcuts"] {
-      for id in [id_of("ann"), "nobody", ""] {
+      for id in [id_of(dee, "ann"), "nobody", ""] {
         expect dee.get("{path}?player={id}").body == dee.get(path).body
       }
     }
@@ -974,19 +956,19 @@ test "one player's attempts are listed newest first, by level and revision, in p
     with scenarios {
   with_team((dee, ann, bob, _) => {
     (_, bobs) = play_ann_and_bob(ann, bob)
-    for_bob = "/attempts?player={id_of("bob")}"
-    expect column(dee.get(for_bob), "id") == bobs.reversed()
+    for_bob = "/attempts?player={id_of(dee, "bob")}"
+    expect rows(dee.get(for_bob), "id") == bobs.reversed()
     expect dee.put("/levels/one/revisions/r1", four_moves).status() == 201
     for path in ["{for_bob}&level=one", "/attempts?player=nobody"] {
       expect dee.get(path).body == `{"items":[],"next":null}`
     }
 
     for player in [bob, ann] { _ = play(player, "quit", "r2") }
-    expect column(dee.get("{for_bob}&revision=r2"), "player") == [id_of("bob")]
+    expect rows(dee.get("{for_bob}&revision=r2"), "player") == [id_of(dee, "bob")]
     paged = "{for_bob}&level=twelve&revision=r1&limit=2"
     first = dee.get(paged)
     second = dee.get("{paged}&from={first.text_at("next")}")
-    expect column(first, "id") == [bobs[2], bobs[1]] and column(second, "id") == [bobs[0]]
+    expect rows(first, "id") == [bobs[2], bobs[1]] and rows(second, "id") == [bobs[0]]
     expect second.json_at("next") == "null"
   })
 }
@@ -1002,10 +984,10 @@ test "the list of attempts refuses an empty player, though not an empty level" w
 }
 
 test "a tester may ask for their own attempts, and gets none for anyone else" with scenarios {
-  with_team((_, ann, bob, _) => {
+  with_team((dee, ann, bob, _) => {
     (anns, _) = play_ann_and_bob(ann, bob)
-    expect column(ann.get("/attempts?player={id_of("ann")}"), "id") == anns.reversed()
-    for id in [id_of("bob"), "nobody"] {
+    expect rows(ann.get("/attempts?player={id_of(dee, "ann")}"), "id") == anns.reversed()
+    for id in [id_of(dee, "bob"), "nobody"] {
       expect ann.get("/attempts?player={id}&limit=1").body == `{"items":[],"next":null}`
     }
   })
@@ -1018,7 +1000,7 @@ test "an undo that goes back past a wrong turn ends its wander" with scenarios {
     expect dee.put(r1, `{"start":"s","intended_moves":6}`).status() == 200
     for script in ["a b c d e w win", "a b c d e x w win"] { _ = play(dee, script) }
     anns = play(ann, "a b c d e x undo:s a b c d quit")
-    for (query, made, reached) in [("", 2, 3), ("?player={id_of("ann")}", 1, 1)] {
+    for (query, made, reached) in [("", 2, 3), ("?player={id_of(dee, "ann")}", 1, 1)] {
       expect rows(dee.get("{r1}/wrong-turns{query}"), turn_fields) == ["e x {made} {made} 0 0 0"]
       expect dee.get("{r1}/traps{query}").json_at("items") == "[]"
       expect reason_rows(dee, query) == ["on_course null d 2 {reached} 1 1 1 {anns}@10"]
@@ -1174,7 +1156,7 @@ fn with_playtest(playtest: Playtest, scenario: fn(TestClient, [TestClient], [Tex
       _ = play(people[seat], generated_script(actions, outcome))
     }
 
-    scenario(dee, people, ["ann", "bob", "dee", "boss"].map(name => id_of(name)))
+    scenario(dee, people, ["ann", "bob", "dee", "boss"].map(name => id_of(dee, name)))
   })
 }
 
@@ -1318,7 +1300,7 @@ fn expect_reports_of(events: [Event], boss: TestClient, revision: Str) {
 
   fewest = fewest_moves(events, "s")
   expect boss.get(revision).json_at("shortest_moves") == json.encode(fewest)
-  expect column(boss.get("{revision}/shortcuts"), "moves").first()?.to_int() == fewest
+  expect rows(boss.get("{revision}/shortcuts"), "moves").first()?.to_int() == fewest
 }
 
 test "reports agree with a plain list of the accepted events" (steps: Steps) with scenarios {
@@ -1349,7 +1331,7 @@ test "reports agree with a plain list of the accepted events" (steps: Steps) wit
     wait(30m)
     gave_up = slots[..2].count(attempt => not attempt.script.contains("win"))
     expect boss.get(r1).int_at("gave_up") == gave_up
-    expect column(boss.get(reasons_path), "gave_up")
+    expect rows(boss.get(reasons_path), "gave_up")
         .sum(count => count.to_int() else panic("a count"))
       == gave_up
   })
@@ -1405,7 +1387,7 @@ test "no other tester can tell that Ann has played" with scenarios {
       outsiders: [bo, anonymous()],
       () => ann.post("/attempts", `{"level":"twelve","revision":"r1"}`),
     )
-    worlds.also_get(["/attempts?player={id_of("ann")}&limit=3"])
+    worlds.also_get(["/attempts?player={id_of(log_in("boss"), "ann")}&limit=3"])
   })
 }
 
