@@ -3,181 +3,15 @@ import json
 import tasks
 import server/access_test { Customer }
 import server/request_search
-import server/scenarios { Reply, TestClient, anonymous, as_user, kill, start, wait }
+import server/scenarios { anonymous, kill, Reply, start, TestClient, wait }
 import server/two_worlds
 import ./play { Event, Move, Outcome }
-import ./scripts { Action, ending_of, events_of, generated_script }
-
-const r1 = "/levels/twelve/revisions/r1"
-const r2 = "/levels/twelve/revisions/r2"
-const four_moves = `{"start":"s","intended_moves":4}`
-
-fn with_server(scenario: fn()) {
-  scenarios.run(main, settings: ["ADMIN_NAME=boss", "ADMIN_PASSWORD=boss password"], scenario)
+import ./scenes/helpers {
+  Actions, begin, counted_lists, counts_in, four_moves, id_of, log_in, make_attempt, new_member, r1,
+  r2, reason_rows, reasons_path, rows, send, send_events, summary_counts, turn_fields, usual_win,
+  with_level, with_team,
 }
-
-fn log_in(name: Str) -> TestClient {
-  login = json.object().put("name", name).put("password", "{name} password").finish()
-  as_user(name).with_login(anonymous().post("/login", login))
-}
-
-fn add_member(adder: TestClient, name: Str, role: Str) -> Reply {
-  member = json.object().put("name", name).put("password", "{name} password").put("role", role)
-  adder.post("/members", member.finish())
-}
-
-fn new_member(name: Str, role: Str) -> TestClient {
-  expect add_member(log_in("boss"), name, role).status() == 201
-  log_in(name)
-}
-
-test "designers add and remove people of a lower role" with scenarios {
-  with_server(() => {
-    (dee, ann) = (new_member("dee", "designer"), new_member("ann", "tester"))
-    expect add_member(ann, "bo", "tester").status() == 403
-    expect add_member(dee, "bo", "admin").status() == 403
-    expect add_member(dee, "bo", "designer").status() == 403
-    expect add_member(dee, "ann", "tester").status() == 409
-
-    people = dee.get("/members")
-    expect people.int_at("items.size") == 3 and people.text_at("items.2.role") == "tester"
-    expect dee.delete("/members/{people.text_at("items.0.id")}").status() == 403
-    expect dee.delete("/members/{people.text_at("items.2.id")}").status() == 204
-    expect ann.get("/members").status() == 401
-  })
-}
-
-fn restart_with_admin(name: Str) {
-  start(["ADMIN_NAME={name}", "ADMIN_PASSWORD={name} password"])
-}
-
-// `viewer` has to be a designer or an admin.
-fn id_of(viewer: TestClient, name: Str) -> Text {
-  people = viewer.get("/members")
-  rows(people, "id")[rows(people, "name").find(name) else panic("{name} is a member")]
-}
-
-test "a new admin removes the one who has left" with scenarios {
-  with_team((dee, _, _, _) => {
-    boss = log_in("boss")
-    _ = play(boss, usual_win)
-    summary = dee.get(r1).body
-    restart_with_admin("chief")
-    chief = log_in("chief")
-    (old_admin, new_admin) = ("/members/{id_of(dee, "boss")}", "/members/{id_of(dee, "chief")}")
-    expect boss.delete(new_admin).status() == 403 and dee.delete(old_admin).status() == 403
-    expect chief.delete(new_admin).status() == 403
-    expect chief.delete(old_admin).status() == 204
-
-    for name in ["chief", "boss", "chief"] {
-      expect boss.get("/members").status() == 401
-      expect anonymous().post("/login", `{"name":"boss","password":"boss password"}`).status()
-        == 401
-      expect dee.get(r1).body == summary and chief.delete(old_admin).status() == 404
-      restart_with_admin(name)
-    }
-  })
-}
-
-test "only an admin whom the latest start named removes admins, and never themselves"
-    with scenarios {
-  set_time_limit(5m)
-  admins = ["boss", "chief", "head@studio.example"]
-  named = each("boss", "Chief", "head@studio.example", "dee", "ann", "")
-  with_team((dee, _, _, _) => {
-    for name in admins[1..] + [named] { restart_with_admin(name) }
-
-    for name in admins[..] + ["dee", "ann"] {
-      caller = log_in(name)
-      for other in admins {
-        if name == named.lower_ascii() and other != name { continue }
-        expect caller.delete("/members/{id_of(dee, other)}").status() == 403
-      }
-    }
-
-    if not admins.has(named.lower_ascii()) { return }
-    remover = log_in(named.lower_ascii())
-    for other in admins.filter(name => name != named.lower_ascii()) {
-      expect remover.delete("/members/{id_of(dee, other)}").status() == 204
-    }
-  })
-}
-
-test "a member changes the password that they were given" with scenarios {
-  with_server(() => {
-    ann = new_member("ann", "tester")
-    change = `{"old_password":"ann password","new_password":"only ann knows"}`
-    expect ann.put("/me/password", change).status() == 200
-    expect anonymous().post("/login", `{"name":"ann","password":"ann password"}`).status() == 401
-    expect anonymous().post("/login", `{"name":"ann","password":"only ann knows"}`).status() == 200
-  })
-}
-
-test "revisions are listed in pages, for designers only" with scenarios {
-  with_server(() => {
-    (dee, ann) = (new_member("dee", "designer"), new_member("ann", "tester"))
-    for path in [r1, r2] { expect dee.put(path, four_moves).status() == 201 }
-    expect ann.put(r1, four_moves).status() == 403 and ann.get("/levels").status() == 403
-
-    second = dee.get("/levels?from={dee.get("/levels?limit=1").text_at("next")}")
-    expect second.text_at("items.0.revision") == "r2" and second.json_at("next") == "null"
-  })
-}
-
-test "a revision is declared, outlasts a kill, and can be corrected" with scenarios {
-  with_server(() => {
-    boss = log_in("boss")
-    expect anonymous().put(r1, four_moves).status() == 401
-    expect boss.put(r1, four_moves).status() == 201
-
-    kill()
-    start([])
-    corrected = boss.put(r1, `{"start":"s","intended_moves":5}`)
-    expect corrected.status() == 200
-    expect corrected.body == `{"level":"twelve","revision":"r1","start":"s","intended_moves":5}`
-  })
-}
-
-test "a revision needs a plain name, a start and a length" with scenarios {
-  with_server(() => {
-    boss = log_in("boss")
-    expect boss.put("/levels/a%20b/revisions/r1", four_moves).status() == 404
-    expect boss.put(r1, `{"start":"","intended_moves":4}`).status() == 400
-    expect boss.put(r1, `{"start":"s","intended_moves":0}`).status() == 400
-  })
-}
-
-// Starts a server on which level twelve has two revisions.
-fn with_level(scenario: fn()) {
-  with_server(() => {
-    boss = log_in("boss")
-    for path in [r1, r2] { expect boss.put(path, four_moves).status() == 201 }
-    scenario()
-  })
-}
-
-// Begins an attempt, and returns its id.
-fn begin(player: TestClient, revision: Str = "r1", level: Str = "twelve") -> Text {
-  body = json.object().put("level", level).put("revision", revision).finish()
-  player.post("/attempts", body).text_at("id")
-}
-
-fn send_events(player: TestClient, attempt: Str, offset: Int, events: [Event]) -> Reply {
-  batch = json.object().put("offset", offset).put("events", copy events)
-  player.post("/attempts/{attempt}/events", batch.finish())
-}
-
-// Sends a script's events as one batch. The player is in the state `from`.
-fn send(player: TestClient, attempt: Str, offset: Int, script: Str, from: Str = "s") -> Reply {
-  send_events(player, attempt, offset, events_of(script, from))
-}
-
-// Makes an attempt of a script, which may be empty, and returns its id.
-fn play(player: TestClient, script: Str, revision: Str = "r1") -> Text {
-  attempt = begin(player, revision)
-  if not script.is_blank() { expect send(player, attempt, 0, script).status() == 200 }
-  attempt
-}
+import ./scripts { ending_of, events_of, generated_script }
 
 test "an attempt begins at the start of a declared revision, which then can't move" with scenarios {
   with_level(() => {
@@ -301,8 +135,8 @@ test "whatever fails, accepted events are kept, and a retry doesn't count them t
 test "a solution merges testers' moves, but never another revision's or level's" with scenarios {
   with_level(() => {
     (boss, ann, bo) = (log_in("boss"), new_member("ann", "tester"), new_member("bo", "tester"))
-    _ = play(ann, "a b c d win")
-    for script in ["c pit quit", "a"] { _ = play(bo, script) }
+    _ = make_attempt(ann, "a b c d win")
+    for script in ["c pit quit", "a"] { _ = make_attempt(bo, script) }
 
     // These have the same state IDs, and names that begin like r1's.
     for (level, revision) in [("twelve", "r10"), ("twelve-b", "r1")] {
@@ -326,7 +160,7 @@ test "a solution merges testers' moves, but never another revision's or level's"
 test "the graph lists each state with its distance, and each move" with scenarios {
   with_level(() => {
     (boss, ann) = (log_in("boss"), new_member("ann", "tester"))
-    for script in ["pit undo:s pit restart a win", "pit quit"] { _ = play(ann, script) }
+    for script in ["pit undo:s pit restart a win", "pit quit"] { _ = make_attempt(ann, script) }
     states = boss.get("{r1}/states")
     expect rows(states, "state") == ["s", "pit", "a"]
     expect states.int_at("items.0.distance") == 1 and states.int_at("items.2.wins") == 1
@@ -343,7 +177,7 @@ test "the graph lists each state with its distance, and each move" with scenario
 test "give-ups count quits and silence, commonest first" with scenarios {
   with_level(() => {
     (boss, ann) = (log_in("boss"), new_member("ann", "tester"))
-    for script in ["a quit", "b", "a b", "c win"] { _ = play(ann, script) }
+    for script in ["a quit", "b", "a b", "c win"] { _ = make_attempt(ann, script) }
     expect rows(boss.get("{r1}/give-ups"), "state") == ["a"]
 
     wait(30m)
@@ -355,7 +189,7 @@ test "a winner whose events there was no room for hasn't given up, even after a 
     with scenarios {
   with_level(() => {
     (boss, ann) = (log_in("boss"), new_member("ann", "tester"))
-    _ = play(ann, "restart ".repeat(49_998) + "a win")
+    _ = make_attempt(ann, "restart ".repeat(49_998) + "a win")
     expect send(ann, begin(ann), 0, "a win").text_at("error") == "player_full"
 
     kill()
@@ -387,7 +221,7 @@ fn expect_outcomes(player: TestClient, boss: TestClient, outcomes: [Outcome]) {
 test "an attempt is cut off from a quota's refusal until new events are accepted" with scenarios {
   with_level(() => {
     (boss, ann) = (log_in("boss"), new_member("ann", "tester"))
-    _ = play(ann, "restart ".repeat(49_997) + "quit")
+    _ = make_attempt(ann, "restart ".repeat(49_997) + "quit")
     attempt = begin(ann)
     expect send(ann, attempt, 0, "a w win").text_at("error") == "player_full"
     expect_outcomes(ann, boss, [:cut_off, :gave_up])
@@ -417,7 +251,7 @@ test "a player whom a full revision cut off goes on once there's room" with scen
   with_level(() => {
     boss = log_in("boss")
     for i in 0..10 {
-      _ = play(new_member("tester{i}", "tester"), "restart ".repeat(49_999) + "win")
+      _ = make_attempt(new_member("tester{i}", "tester"), "restart ".repeat(49_999) + "win")
     }
 
     (last, attempt) = (boss.get("/attempts").text_at("items.0.id"), begin(boss))
@@ -438,7 +272,7 @@ test "a batch that fits leaves nobody cut off, though it races with one that doe
   set_time_limit(5m)
   with_level(() => {
     boss = log_in("boss")
-    _ = play(boss, "restart ".repeat(49_999))
+    _ = make_attempt(boss, "restart ".repeat(49_999))
     attempt = begin(boss)
     statuses = simulate(
       only: [],
@@ -462,7 +296,7 @@ test "a player has given up only if their last batch was kept, and wasn't a win"
   set_time_limit(5m)
   with_level(() => {
     (boss, ann) = (log_in("boss"), new_member("ann", "tester"))
-    _ = play(ann, "restart ".repeat(49_996 - room) + "a win")
+    _ = make_attempt(ann, "restart ".repeat(49_996 - room) + "a win")
     attempt = begin(ann)
     expect send(ann, attempt, 0, "pit deep").status() == 200
 
@@ -503,7 +337,7 @@ test "a player has given up only if their last batch was kept, and wasn't a win"
 test "testers who play at the same time are all merged" with scenarios {
   with_level(() => {
     testers = [new_member("ann", "tester"), new_member("bo", "tester")]
-    _ = simulate(only: [], () => tasks.map_index(2, i => play(testers[i], "a b{i} win")))
+    _ = simulate(only: [], () => tasks.map_index(2, i => make_attempt(testers[i], "a b{i} win")))
     expect rows(log_in("boss").get("{r1}/moves"), "attempts") == ["2", "1", "1"]
   })
 }
@@ -511,7 +345,10 @@ test "testers who play at the same time are all merged" with scenarios {
 test "a designer sees the common wrong turns, and the traps" with scenarios {
   with_level(() => {
     (boss, ann) = (log_in("boss"), new_member("ann", "tester"))
-    for script in ["slip undo:s a win", "slip undo:s pit p q quit"] { _ = play(ann, script) }
+    for script in ["slip undo:s a win", "slip undo:s pit p q quit"] {
+      _ = make_attempt(ann, script)
+    }
+
     expect rows(boss.get("{r1}/wrong-turns"), "after") == ["slip", "pit"]
     expect boss.get("{r1}/traps").json_at("items")
       == `[{"before":"s","after":"pit","after_status":"unproven","attempts":1,"times":1,`
@@ -522,11 +359,11 @@ test "a designer sees the common wrong turns, and the traps" with scenarios {
 test "a designer sees a shortcut that no one tester played" with scenarios {
   with_level(() => {
     boss = log_in("boss")
-    _ = play(new_member("ann", "tester"), "a b c d win")
+    _ = make_attempt(new_member("ann", "tester"), "a b c d win")
     expect boss.get("{r1}/shortcuts").body == `{"items":[],"next":null,"may_be_incomplete":false}`
 
     bo = new_member("bo", "tester")
-    for script in ["x c quit", "c quit"] { _ = play(bo, script) }
+    for script in ["x c quit", "c quit"] { _ = make_attempt(bo, script) }
     expect boss.get("{r1}/shortcuts?limit=1").body
       == `{"items":[{"moves":2,"moves_saved":2,"path":["s","c","d"]}],`
         + `"next":"1","may_be_incomplete":false}`
@@ -543,7 +380,7 @@ test "a shortcut that ties with a detour has its place in the pages" with scenar
   with_level(() => {
     boss = log_in("boss")
     expect boss.put(r1, `{"start":"s","intended_moves":5}`).status() == 200
-    for script in ["b a w win", "a b c w win"] { _ = play(boss, script) }
+    for script in ["b a w win", "a b c w win"] { _ = make_attempt(boss, script) }
 
     first = boss.get("{r1}/shortcuts?limit=3")
     expect rows(first, "moves") == ["2", "3", "3"] and first.json_at("next") == `"3"`
@@ -562,8 +399,8 @@ test "a tester's own short win is a shortcut, though no move's shortest way take
   in_order = each(scripts, scripts.reversed())
   with_team((dee, ann, bob, _) => {
     expect dee.put(r1, ten_moves).status() == 200
-    _ = play(ann, in_order[0])
-    _ = play(bob, in_order[1])
+    _ = make_attempt(ann, in_order[0])
+    _ = make_attempt(bob, in_order[1])
 
     (whole, first) = (dee.get("{r1}/shortcuts"), dee.get("{r1}/shortcuts?limit=2"))
     expect rows(whole, "path") == three_ways and rows(first, "path") == three_ways[..2]
@@ -580,10 +417,10 @@ test "a tester's own short win is a shortcut, though no move's shortest way take
 test "a win is listed once, without its restarts, undos and loops" with scenarios {
   with_team((dee, ann, bob, _) => {
     expect dee.put(r1, ten_moves).status() == 200
-    _ = play(ann, "b s w win")
-    _ = play(bob, "p restart a q undo:a b c b c d w win")
+    _ = make_attempt(ann, "b s w win")
+    _ = make_attempt(bob, "p restart a q undo:a b c b c d w win")
     expect rows(dee.get("{r1}/shortcuts"), "path") == three_ways
-    _ = play(dee, "a b c d w win")
+    _ = make_attempt(dee, "a b c d w win")
     expect rows(dee.get("{r1}/shortcuts"), "path") == three_ways
   })
 }
@@ -591,10 +428,10 @@ test "a win is listed once, without its restarts, undos and loops" with scenario
 test "a win is no shortcut if only an undo ever made one of its steps" with scenarios {
   with_team((dee, ann, bob, _) => {
     expect dee.put(r1, ten_moves).status() == 200
-    _ = play(ann, "b s w win")
-    _ = play(bob, "a undo:z b c d w win")
+    _ = make_attempt(ann, "b s w win")
+    _ = make_attempt(bob, "a undo:z b c d w win")
     expect rows(dee.get("{r1}/shortcuts"), "path") == three_ways[..2]
-    _ = play(ann, "a z quit")
+    _ = make_attempt(ann, "a z quit")
     expect rows(dee.get("{r1}/shortcuts"), "path") == three_ways[..2] + ["[s,a,z,b,c,d,w]"]
   })
 }
@@ -604,13 +441,13 @@ test "a win is no shortcut if only an undo ever made one of its steps" with scen
 fn play_beside_a_room(boss: TestClient, side: Size) {
   expect boss.put(r1, `{"start":"s","intended_moves":1000}`).status() == 200
   long_way = List.filled_by(899, i => "p{i + 1}").join(" ")
-  for script in ["w win", "{long_way} w win", "0.0 s"] { _ = play(boss, script) }
+  for script in ["w win", "{long_way} w win", "0.0 s"] { _ = make_attempt(boss, script) }
 
   testers = ["ann", "bo", "cy"].map(name => new_member(name, "tester"))
   for line in 0..side {
     across = List.filled_by(side, i => "{line}.{i}")
     down = List.filled_by(side, i => "{i}.{line}")
-    _ = play(testers[line % 3], "{there_and_back(across)} {there_and_back(down)}")
+    _ = make_attempt(testers[line % 3], "{there_and_back(across)} {there_and_back(down)}")
   }
 }
 
@@ -626,7 +463,7 @@ test "a list of shortcuts that a huge room cut short says so, even past its end"
     play_beside_a_room(boss, 160)
 
     // This makes a shortcut of 901 moves. Nobody won by it, so it's the one that's lost.
-    _ = play(boss, "p0 p1")
+    _ = make_attempt(boss, "p0 p1")
     page = boss.get("{r1}/shortcuts")
     expect rows(page, "moves moves_saved path.1") == ["1 999 w", "900 100 p1"]
     expect page.json_at("next") == "null" and page.json_at("may_be_incomplete") == "true"
@@ -653,7 +490,7 @@ test "a small room cuts nothing short, and a page that's merely full gives no wa
 test "a discarded attempt leaves the map, and a removed tester's attempts stay" with scenarios {
   with_level(() => {
     (boss, ann) = (log_in("boss"), new_member("ann", "tester"))
-    _ = play(ann, "a b c d win")
+    _ = make_attempt(ann, "a b c d win")
     cheat = begin(ann)
     player = send(ann, cheat, 0, "a d win").text_at("player")
     expect boss.get(r1).int_at("shortest_moves") == 2
@@ -667,34 +504,10 @@ test "a discarded attempt leaves the map, and a removed tester's attempts stay" 
   })
 }
 
-const usual_win = "a b w win"
-const reasons_path = "{r1}/reasons"
-
-// Gives the scenario a designer, Dee, and three testers, Ann, Bob and Cat.
-fn with_team(scenario: fn(TestClient, TestClient, TestClient, TestClient)) {
-  with_level(() => {
-    testers = ["ann", "bob", "cat"].map(name => new_member(name, "tester"))
-    scenario(new_member("dee", "designer"), testers[0], testers[1], testers[2])
-  })
-}
-
-// The rows of r1's reasons, each with its fields in order and then its examples, as attempt@event.
-fn reason_rows(designer: TestClient, query: Str = "") -> List<Text> {
-  page = designer.get("{reasons_path}{query}")
-  var listed = rows(page, "kind before state distance attempts gave_up players players_lost")
-  for i in 0..listed.size {
-    for example in rows(page, "attempt event", "items.{i}.examples") {
-      listed[i].add(" {example.replace(" ", "@")}")
-    }
-  }
-
-  listed
-}
-
 test "a give-up is blamed on the move that strayed, by the map as it is now" with scenarios {
   with_team((dee, ann, bob, _) => {
-    _ = play(dee, usual_win)
-    (anns, bobs) = (play(ann, "a pit hole restart quit"), play(bob, "a pit quit"))
+    _ = make_attempt(dee, usual_win)
+    (anns, bobs) = (make_attempt(ann, "a pit hole restart quit"), make_attempt(bob, "a pit quit"))
     expect dee.get(reasons_path).body
       == `{"items":[{"kind":"strayed","before":"a","state":"pit","distance":null,"attempts":2,`
         + `"gave_up":2,"players":2,"players_lost":2,"examples":[`
@@ -706,12 +519,12 @@ test "a give-up is blamed on the move that strayed, by the map as it is now" wit
     expect counts_in(dee.get(r1), "players players_lost") == [3, 2]
     expect rows(dee.get("{r1}/give-ups"), "state gave_up") == ["s 1", "pit 1"]
 
-    _ = play(ann, usual_win)
+    _ = make_attempt(ann, usual_win)
     one_row = "strayed a pit null 2 2 2 1 {bobs}@1 {anns}@1"
     expect reason_rows(dee) == [one_row]
       and counts_in(dee.get(r1), "players players_lost") == [3, 1]
 
-    way_out = play(dee, "a pit b w win")
+    way_out = make_attempt(dee, "a pit b w win")
     expect reason_rows(dee)
       == ["wandering a pit 2 3 1 1 1 {bobs}@1", "strayed pit hole null 1 1 1 0 {anns}@2"]
     expect dee.delete("/attempts/{way_out}").status() == 204
@@ -725,9 +538,9 @@ test "a give-up is blamed on the move that strayed, by the map as it is now" wit
 
 test "someone who could still win was wandering, or else on course" with scenarios {
   with_team((dee, ann, bob, cat) => {
-    _ = play(dee, "a x y x a b w win")
-    (anns, bobs) = (play(ann, "a x y quit"), play(bob, "a x y x quit"))
-    cats = play(cat, "a x a b undo:a restart s quit")
+    _ = make_attempt(dee, "a x y x a b w win")
+    (anns, bobs) = (make_attempt(ann, "a x y quit"), make_attempt(bob, "a x y x quit"))
+    cats = make_attempt(cat, "a x a b undo:a restart s quit")
     expect reason_rows(dee)
       == ["wandering a x 3 4 2 2 2 {bobs}@1 {anns}@1", "on_course null b 1 2 1 1 1 {cats}@3"]
   })
@@ -735,8 +548,8 @@ test "someone who could still win was wandering, or else on course" with scenari
 
 test "no move is blamed on a revision that nobody has won" with scenarios {
   with_team((dee, ann, bob, cat) => {
-    (anns, bobs) = (play(ann, "p q restart quit"), play(bob, "quit"))
-    cats = play(cat, "s restart quit")
+    (anns, bobs) = (make_attempt(ann, "p q restart quit"), make_attempt(bob, "quit"))
+    cats = make_attempt(cat, "s restart quit")
     expect reason_rows(dee) == [
       "never_moved null s null 3 2 2 2 {cats}@null {bobs}@null",
       "no_known_way null q null 1 1 1 1 {anns}@1",
@@ -746,9 +559,10 @@ test "no move is blamed on a revision that nobody has won" with scenarios {
 
 test "only the last try is judged, and an undo is never blamed" with scenarios {
   with_team((dee, ann, bob, cat) => {
-    _ = play(dee, usual_win)
-    (anns, bobs) = (play(ann, "a pit undo:a pit quit"), play(bob, "a pit restart a quit"))
-    cats = play(cat, "a undo:z y quit")
+    _ = make_attempt(dee, usual_win)
+    (anns, bobs) =
+      (make_attempt(ann, "a pit undo:a pit quit"), make_attempt(bob, "a pit restart a quit"))
+    cats = make_attempt(cat, "a undo:z y quit")
     expect reason_rows(dee) == [
       "no_known_way null y null 1 1 1 1 {cats}@2",
       "on_course null a 2 4 1 1 1 {bobs}@3",
@@ -759,9 +573,9 @@ test "only the last try is judged, and an undo is never blamed" with scenarios {
 
 test "reasons are ranked by people and not attempts, in pages, for designers only" with scenarios {
   with_team((dee, ann, bob, cat) => {
-    _ = play(dee, usual_win)
-    anns = List.filled_by(4, _ => play(ann, "p quit"))
-    (bobs, cats) = (play(bob, "a pit quit"), play(cat, "a pit quit"))
+    _ = make_attempt(dee, usual_win)
+    anns = List.filled_by(4, _ => make_attempt(ann, "p quit"))
+    (bobs, cats) = (make_attempt(bob, "a pit quit"), make_attempt(cat, "a pit quit"))
     first = "strayed a pit null 2 2 2 2 {cats}@1 {bobs}@1"
     second = "strayed s p null 4 4 1 1 {anns[3]}@0 {anns[2]}@0 {anns[1]}@0"
     expect reason_rows(dee) == [first, second]
@@ -775,8 +589,8 @@ test "reasons are ranked by people and not attempts, in pages, for designers onl
 
 test "a silent player has a reason, until they come back" with scenarios {
   with_team((dee, ann, _, _) => {
-    _ = play(dee, usual_win)
-    anns = play(ann, "a pit")
+    _ = make_attempt(dee, usual_win)
+    anns = make_attempt(ann, "a pit")
     expect dee.get(reasons_path).body == `{"items":[],"next":null}`
     expect counts_in(dee.get(r1), "players players_lost") == [2, 0]
 
@@ -791,8 +605,9 @@ test "a silent player has a reason, until they come back" with scenarios {
 
 test "an attempt that was cut off has no reason" with scenarios {
   with_team((dee, ann, _, _) => {
-    _ = play(dee, usual_win)
-    (first, second) = (play(ann, "restart ".repeat(49_997) + "quit"), play(ann, "a pit"))
+    _ = make_attempt(dee, usual_win)
+    (first, second) =
+      (make_attempt(ann, "restart ".repeat(49_997) + "quit"), make_attempt(ann, "a pit"))
     refusal = send(ann, second, 2, "quit")
     expect refusal.status() == 409 and refusal.text_at("error") == "player_full"
 
@@ -805,32 +620,18 @@ test "an attempt that was cut off has no reason" with scenarios {
 
 test "examples go by when their attempts began, and count events across batches" with scenarios {
   with_team((dee, ann, bob, _) => {
-    _ = play(dee, usual_win)
-    (anns, bobs) = (play(ann, "a restart"), play(bob, "pit quit"))
+    _ = make_attempt(dee, usual_win)
+    (anns, bobs) = (make_attempt(ann, "a restart"), make_attempt(bob, "pit quit"))
     wait(1m)
     expect send(ann, anns, 2, "s pit quit").status() == 200
     expect reason_rows(dee) == ["strayed s pit null 2 2 2 2 {bobs}@0 {anns}@3"]
   })
 }
 
-const summary_counts = "attempts won gave_up playing cut_off players players_lost"
-const counted_lists = ["states", "moves", "wrong-turns", "traps", "give-ups", "reasons"]
-
-fn counts_in(summary: Reply, names: Str = summary_counts) -> List<Int> {
-  names.words().map(name => summary.int_at(name))
-}
-
-// Each item of a list in the reply, as these fields without quotes.
-fn rows(reply: Reply, fields: Str, list: Str = "items") -> List<Text> {
-  List.filled_by(Size(reply.int_at("{list}.size")), i => {
-    fields.words().map(field => reply.json_at("{list}.{i}.{field}")).join(" ").replace(`"`, "")
-  })
-}
-
 // Has Ann make two attempts at r1 and Bob three, and returns their ids.
 fn play_ann_and_bob(ann: TestClient, bob: TestClient) -> (List<Text>, List<Text>) {
-  anns = ["a pit hole restart quit", usual_win].map(script => play(ann, script))
-  (anns, ["a pit quit", "p q quit", usual_win].map(script => play(bob, script)))
+  anns = ["a pit hole restart quit", usual_win].map(script => make_attempt(ann, script))
+  (anns, ["a pit quit", "p q quit", usual_win].map(script => make_attempt(bob, script)))
 }
 
 test "a summary counts one player's attempts" with scenarios {
@@ -909,9 +710,9 @@ test "a report refuses an empty player, and whatever it refuses without one" wit
 
 test "someone with no attempts at a revision has empty reports" with scenarios {
   with_team((dee, ann, _, cat) => {
-    _ = play(ann, "p quit")
-    _ = play(cat, "q")
-    _ = play(dee, usual_win, "r2")
+    _ = make_attempt(ann, "p quit")
+    _ = make_attempt(cat, "q")
+    _ = make_attempt(dee, usual_win, "r2")
     expect counts_in(dee.get("{r1}?player={id_of(dee, "ann")}")) == [1, 0, 1, 0, 0, 1, 1]
     expect counts_in(dee.get("{r1}?player={id_of(dee, "cat")}")) == [1, 0, 0, 1, 0, 1, 0]
     expect counts_in(dee.get("{r2}?player={id_of(dee, "dee")}")) == [1, 1, 0, 0, 0, 1, 0]
@@ -926,8 +727,8 @@ test "someone with no attempts at a revision has empty reports" with scenarios {
 
 test "a player who never won is judged by everyone's map" with scenarios {
   with_team((dee, ann, _, _) => {
-    _ = play(dee, "a x y x a b w win")
-    anns = play(ann, "a x y quit")
+    _ = make_attempt(dee, "a x y x a b w win")
+    anns = make_attempt(ann, "a x y quit")
     for_ann = "?player={id_of(dee, "ann")}"
     expect dee.get("{r1}{for_ann}").body
       == `{"start":"s","intended_moves":4,"status":"solvable","shortest_moves":3,`
@@ -942,8 +743,8 @@ test "a player who never won is judged by everyone's map" with scenarios {
 
 test "the solution and the shortcuts ignore a player, even an empty one" with scenarios {
   with_team((dee, ann, bob, _) => {
-    _ = play(ann, "p quit")
-    _ = play(bob, usual_win)
+    _ = make_attempt(ann, "p quit")
+    _ = make_attempt(bob, usual_win)
     for path in ["{r1}/solution", "{r1}/shortcuts"] {
       for id in [id_of(dee, "ann"), "nobody", ""] {
         expect dee.get("{path}?player={id}").body == dee.get(path).body
@@ -963,7 +764,7 @@ test "one player's attempts are listed newest first, by level and revision, in p
       expect dee.get(path).body == `{"items":[],"next":null}`
     }
 
-    for player in [bob, ann] { _ = play(player, "quit", "r2") }
+    for player in [bob, ann] { _ = make_attempt(player, "quit", "r2") }
     expect rows(dee.get("{for_bob}&revision=r2"), "player") == [id_of(dee, "bob")]
     paged = "{for_bob}&level=twelve&revision=r1&limit=2"
     first = dee.get(paged)
@@ -975,7 +776,7 @@ test "one player's attempts are listed newest first, by level and revision, in p
 
 test "the list of attempts refuses an empty player, though not an empty level" with scenarios {
   with_team((dee, ann, _, _) => {
-    _ = play(ann, usual_win)
+    _ = make_attempt(ann, usual_win)
     for viewer in [dee, ann] {
       expect viewer.get("/attempts?player=").status() == 400
       expect viewer.get("/attempts?level=&revision=").int_at("items.size") == 1
@@ -993,13 +794,11 @@ test "a tester may ask for their own attempts, and gets none for anyone else" wi
   })
 }
 
-const turn_fields = "before after attempts times mean_wander longest_wander gave_up"
-
 test "an undo that goes back past a wrong turn ends its wander" with scenarios {
   with_team((dee, ann, _, _) => {
     expect dee.put(r1, `{"start":"s","intended_moves":6}`).status() == 200
-    for script in ["a b c d e w win", "a b c d e x w win"] { _ = play(dee, script) }
-    anns = play(ann, "a b c d e x undo:s a b c d quit")
+    for script in ["a b c d e w win", "a b c d e x w win"] { _ = make_attempt(dee, script) }
+    anns = make_attempt(ann, "a b c d e x undo:s a b c d quit")
     for (query, made, reached) in [("", 2, 3), ("?player={id_of(dee, "ann")}", 1, 1)] {
       expect rows(dee.get("{r1}/wrong-turns{query}"), turn_fields) == ["e x {made} {made} 0 0 0"]
       expect dee.get("{r1}/traps{query}").json_at("items") == "[]"
@@ -1010,8 +809,9 @@ test "an undo that goes back past a wrong turn ends its wander" with scenarios {
 
 test "an undo that leaves a wrong turn on the line is part of its wander" with scenarios {
   with_team((dee, ann, bob, _) => {
-    _ = play(dee, usual_win)
-    (anns, bobs) = (play(ann, "p q undo:s p q r undo:q quit"), play(bob, "a pit undo:z y quit"))
+    _ = make_attempt(dee, usual_win)
+    (anns, bobs) =
+      (make_attempt(ann, "p q undo:s p q r undo:q quit"), make_attempt(bob, "a pit undo:z y quit"))
     expect rows(dee.get("{r1}/wrong-turns"), turn_fields) == ["s p 1 2 2 3 1", "a pit 1 1 2 2 1"]
     expect reason_rows(dee)
       == ["strayed s p null 1 1 1 1 {anns}@3", "strayed a pit null 1 1 1 1 {bobs}@1"]
@@ -1028,8 +828,8 @@ fn free_disk() {
 
 test "a winner whom a full disk refuses is cut off, and wins once there's room" with scenarios {
   with_team((dee, ann, _, _) => {
-    _ = play(dee, usual_win)
-    attempt = play(ann, "p")
+    _ = make_attempt(dee, usual_win)
+    attempt = make_attempt(ann, "p")
     fill_disk()
     for _ in 0..31 * 6 {
       expect send(ann, attempt, 1, "b w win", from: "p").status() == 507
@@ -1046,7 +846,7 @@ test "a winner whom a full disk refuses is cut off, and wins once there's room" 
 test "if not even a cut-off can be saved, the reply is 507 and the next try notes it"
     with scenarios {
   with_team((_, ann, _, _) => {
-    attempt = play(ann, "p")
+    attempt = make_attempt(ann, "p")
     fill_disk()
     for (fault, outcome) in [(scenarios.DiskFault.full, "playing"), (:ok, "cut_off")] {
       scenarios.set_disk_fault(fault)  // This one refuses even the reserved space.
@@ -1059,7 +859,7 @@ test "if not even a cut-off can be saved, the reply is 507 and the next try note
 
 test "a full disk takes no win away" with scenarios {
   with_team((dee, ann, _, _) => {
-    attempt = play(ann, "w win")
+    attempt = make_attempt(ann, "w win")
     fill_disk()
     expect send(ann, attempt, 2, "quit").status() == 507
     expect_outcomes(ann, dee, [:won])
@@ -1085,7 +885,7 @@ test "a full disk cuts off just those whose batches were good, though they send 
   set_time_limit(5m)
   with_team((dee, ann, bob, cat) => {
     people = [ann, bob, cat, ann]
-    attempts = List.filled_by(crowd.size, i => play(people[i], "p"))
+    attempts = List.filled_by(crowd.size, i => make_attempt(people[i], "p"))
     fill_disk()
     replies = tasks.map_index(crowd.size, i => {
       player = people[i].with_header("idempotency-key", "batch-{i}")
@@ -1106,7 +906,7 @@ test "a full disk cuts off just those whose batches were good, though they send 
 
 test "one quit may follow a win, in the same batch or the next" with scenarios {
   with_team((dee, ann, bob, _) => {
-    (anns, bobs) = (play(ann, "a"), play(bob, "a w win"))
+    (anns, bobs) = (make_attempt(ann, "a"), make_attempt(bob, "a w win"))
     for _ in 0..2 {
       for reply in [send(ann, anns, 1, "w win quit", from: "a"), send(bob, bobs, 3, "quit")] {
         expect reply.status() == 200
@@ -1135,7 +935,7 @@ test "one quit may follow a win, in the same batch or the next" with scenarios {
 
 test "a win stands though there's no room for the quit after it" with scenarios {
   with_team((dee, ann, _, _) => {
-    attempt = play(ann, "restart ".repeat(49_998) + "w win")
+    attempt = make_attempt(ann, "restart ".repeat(49_998) + "w win")
     expect send(ann, attempt, 50_000, "quit").text_at("error") == "player_full"
     expect_outcomes(ann, dee, [:won])
   })
@@ -1143,17 +943,16 @@ test "a win stands though there's no room for the quit after it" with scenarios 
 
 // Three people's attempts, each of which says whose it is.
 type Seat = Int where 0 <= it <= 2
-type Actions = List<Action> where it.size <= 8
 type Playtest = List<(Seat, Actions, Outcome)> where it.size <= 8
 
 // Plays those at r1, after a first win by the admin. Gives the scenario a designer, the three
 // people, and the ids of all four players.
 fn with_playtest(playtest: Playtest, scenario: fn(TestClient, [TestClient], [Text])) {
   with_team((dee, ann, bob, _) => {
-    _ = play(log_in("boss"), "1 2 3 4 win")
+    _ = make_attempt(log_in("boss"), "1 2 3 4 win")
     people = [ann, bob, dee]
     for (seat, actions, outcome) in playtest {
-      _ = play(people[seat], generated_script(actions, outcome))
+      _ = make_attempt(people[seat], generated_script(actions, outcome))
     }
 
     scenario(dee, people, ["ann", "bob", "dee", "boss"].map(name => id_of(dee, name)))
@@ -1206,7 +1005,7 @@ test "Bob can play every attempt again, and nothing changes for Ann" (playtest: 
 
     // Ann's own scripts are among them, so that he has a part in each of her rows.
     for (_, actions, outcome) in playtest {
-      _ = play(people[1], generated_script(actions, outcome))
+      _ = make_attempt(people[1], generated_script(actions, outcome))
     }
 
     expect paths.map(path => dee.get("{path}?player={ids[0]}").body) == before
@@ -1227,9 +1026,9 @@ test "whatever a winner's build sends next, and whether it fits, no report chang
   set_time_limit(5m)
   with_level(() => {
     (boss, ann) = (log_in("boss"), new_member("ann", "tester"))
-    attempt = play(ann, generated_script(actions, :won))
+    attempt = make_attempt(ann, generated_script(actions, :won))
     won_at = ann.get("/attempts/{attempt}").int_at("event_count")
-    if not has_room { _ = play(ann, "restart ".repeat(50_000 - won_at)) }
+    if not has_room { _ = make_attempt(ann, "restart ".repeat(50_000 - won_at)) }
 
     wait(30m)
     paths = [r1, "{r1}/shortcuts"] + counted_lists.map(list => "{r1}/{list}")
@@ -1258,7 +1057,6 @@ type Slot = Int where 0 <= it <= 2
 type Word = a | b | c | undo | restart | win
 type Step = send(Slot, Word, Word) | send_twice(Slot, Word) | discard(Slot) | crash
 type Steps = List<Step> where it.size <= 12
-
 data ModelAttempt { id: Text, revision: Text, script: Text = "" }
 
 fn script_of(words: [Word]) -> Text {
