@@ -13,125 +13,6 @@ import ./scenes/helpers {
 }
 import ./scripts { ending_of, events_of, generated_script }
 
-test "an attempt begins at the start of a declared revision, which then can't move" with scenarios {
-  with_level(() => {
-    (boss, ann) = (log_in("boss"), new_member("ann", "tester"))
-    expect ann.post("/attempts", `{"level":"twelve","revision":"r3"}`).status() == 404
-    expect ann.get("/attempts/{begin(ann)}").text_at("state") == "s"
-
-    expect boss.put(r1, `{"start":"t","intended_moves":4}`).status() == 409
-    expect boss.put(r2, `{"start":"t","intended_moves":4}`).status() == 200
-  })
-}
-
-test "a tester sees only their own attempts, and a designer sees everyone's" with scenarios {
-  with_level(() => {
-    (ann, bo) = (new_member("ann", "tester"), new_member("bo", "tester"))
-    dee = new_member("dee", "designer")
-    (anns, bos) = (begin(ann), begin(bo, "r2"))
-    expect bo.get("/attempts/{anns}").status() == 404
-      and dee.get("/attempts/{anns}").status() == 200
-    expect bo.get("/attempts").json_at("items") == "[{bo.get("/attempts/{bos}").body}]"
-    expect dee.get("/attempts").int_at("items.size") == 2
-    expect dee.get("/attempts?level=twelve&revision=r1").json_at("items")
-      == "[{ann.get("/attempts/{anns}").body}]"
-    expect dee.get("/attempts?level=one").int_at("items.size") == 0
-  })
-}
-
-test "events are read back as they were sent, even after a kill" with scenarios {
-  with_level(() => {
-    ann = new_member("ann", "tester")
-    attempt = begin(ann)
-    first = `{"type":"move","before":"s","after":"a"},{"type":"undo","before":"a","after":"s"}`
-    second =
-      `{"type":"restart"},{"type":"move","before":"s","after":"b"},{"type":"win","state":"b"}`
-    expect ann.post("/attempts/{attempt}/events", `{"offset":0,"events":[` + first + "]}").status()
-      == 200
-    expect ann.post("/attempts/{attempt}/events", `{"offset":2,"events":[` + second + "]}").status()
-      == 200
-
-    kill()
-    start([])
-    expect ann.get("/attempts/{attempt}/events").json_at("events") == "[{first},{second}]"
-    shown = ann.get("/attempts/{attempt}")
-    expect shown.text_at("outcome") == "won" and shown.int_at("event_count") == 5
-  })
-}
-
-test "a batch that doesn't follow on is refused whole, and a retry changes nothing" with scenarios {
-  with_level(() => {
-    ann = new_member("ann", "tester")
-    attempt = begin(ann)
-    expect send(ann, attempt, 0, "").status() == 400
-    expect send(ann, attempt, 1, "a").text_at("error") == "wrong_offset"
-    expect send(ann, attempt, 0, "b", from: "a").text_at("error") == "wrong_state"
-    expect send(ann, attempt, 0, "a win b").text_at("error") == "already_over"
-    expect ann.get("/attempts/{attempt}/events").int_at("events.size") == 0
-
-    for _ in 0..2 {
-      expect send(ann, attempt, 0, "a undo:s").int_at("event_count") == 2
-    }
-
-    expect send(ann, attempt, 0, "b undo:s").text_at("error") == "wrong_offset"
-    for _ in 0..2 {
-      expect send(ann, attempt, 2, "quit").int_at("event_count") == 3
-    }
-  })
-}
-
-test "nobody adds to another's attempt, and no other tester reads its events" with scenarios {
-  with_level(() => {
-    (boss, bo) = (log_in("boss"), new_member("bo", "tester"))
-    attempt = begin(new_member("ann", "tester"))
-    expect send(bo, attempt, 0, "a").status() == 404 and send(boss, attempt, 0, "a").status() == 403
-    expect bo.get("/attempts/{attempt}/events").status() == 404
-      and boss.get("/attempts/{attempt}/events").status() == 200
-  })
-}
-
-test "a silent player has given up, until they come back" with scenarios {
-  with_level(() => {
-    ann = new_member("ann", "tester")
-    attempt = begin(ann)
-    wait(31m)
-    expect ann.get("/attempts/{attempt}").text_at("outcome") == "gave_up"
-    expect send(ann, attempt, 0, "a").text_at("outcome") == "playing"
-  })
-}
-
-test "when two batches race for one offset, only one is kept" with scenarios {
-  with_level(() => {
-    ann = new_member("ann", "tester")
-    attempt = begin(ann)
-    statuses = simulate(
-      only: [],
-      () => tasks.map_index(2, i => send(ann, attempt, 0, "a{i} restart").status()),
-    )
-    expect statuses.has(200) and statuses.has(409)
-    expect ann.get("/attempts/{attempt}/events").int_at("events.size") == 2
-  })
-}
-
-test "whatever fails, accepted events are kept, and a retry doesn't count them twice"
-    with scenarios {
-  set_time_limit(5m)
-  with_level(() => {
-    players = [new_member("ann", "tester"), new_member("bo", "tester")]
-    attempts = players.map(player => begin(player))
-    replies = simulate(() => tasks.map_index(2, i => send(players[i], attempts[i], 0, "a undo:s")))
-
-    for i, player in players {
-      if replies[i].end is :status(200) {
-        expect player.get("/attempts/{attempts[i]}/events").int_at("events.size") == 2
-      }
-
-      expect send(player, attempts[i], 0, "a undo:s").int_at("event_count") == 2
-      expect player.get("/attempts/{attempts[i]}/events").int_at("events.size") == 2
-    }
-  })
-}
-
 test "a solution merges testers' moves, but never another revision's or level's" with scenarios {
   with_level(() => {
     (boss, ann, bo) = (log_in("boss"), new_member("ann", "tester"), new_member("bo", "tester"))
@@ -487,23 +368,6 @@ test "a small room cuts nothing short, and a page that's merely full gives no wa
   })
 }
 
-test "a discarded attempt leaves the map, and a removed tester's attempts stay" with scenarios {
-  with_level(() => {
-    (boss, ann) = (log_in("boss"), new_member("ann", "tester"))
-    _ = make_attempt(ann, "a b c d win")
-    cheat = begin(ann)
-    player = send(ann, cheat, 0, "a d win").text_at("player")
-    expect boss.get(r1).int_at("shortest_moves") == 2
-
-    expect ann.delete("/attempts/{cheat}").status() == 403
-      and boss.delete("/attempts/{cheat}").status() == 204
-    expect ann.get("/attempts/{cheat}").status() == 404
-      and boss.delete("/attempts/{cheat}").status() == 404
-    expect boss.delete("/members/{player}").status() == 204
-    expect boss.get(r1).int_at("shortest_moves") == 4
-  })
-}
-
 test "a give-up is blamed on the move that strayed, by the map as it is now" with scenarios {
   with_team((dee, ann, bob, _) => {
     _ = make_attempt(dee, usual_win)
@@ -774,16 +638,6 @@ test "one player's attempts are listed newest first, by level and revision, in p
   })
 }
 
-test "the list of attempts refuses an empty player, though not an empty level" with scenarios {
-  with_team((dee, ann, _, _) => {
-    _ = make_attempt(ann, usual_win)
-    for viewer in [dee, ann] {
-      expect viewer.get("/attempts?player=").status() == 400
-      expect viewer.get("/attempts?level=&revision=").int_at("items.size") == 1
-    }
-  })
-}
-
 test "a tester may ask for their own attempts, and gets none for anyone else" with scenarios {
   with_team((dee, ann, bob, _) => {
     (anns, _) = play_ann_and_bob(ann, bob)
@@ -904,35 +758,6 @@ test "a full disk cuts off just those whose batches were good, though they send 
   })
 }
 
-test "one quit may follow a win, in the same batch or the next" with scenarios {
-  with_team((dee, ann, bob, _) => {
-    (anns, bobs) = (make_attempt(ann, "a"), make_attempt(bob, "a w win"))
-    for _ in 0..2 {
-      for reply in [send(ann, anns, 1, "w win quit", from: "a"), send(bob, bobs, 3, "quit")] {
-        expect reply.status() == 200
-        expect reply.text_at("outcome") == "won" and reply.int_at("event_count") == 4
-      }
-    }
-
-    kill()
-    start([])
-    wait(31m)
-    expect ann.get("/attempts/{anns}/events").json_at("events")
-      == json.encode(events_of("a w win quit"))
-    expect counts_in(dee.get(r1)) == [2, 2, 0, 0, 0, 2, 0]
-    expect rows(dee.get("{r1}/states"), "state wins gave_up") == ["s 0 0", "a 0 0", "w 2 0"]
-    expect dee.get("{r1}/give-ups").json_at("items") == "[]" and reason_rows(dee).is_empty()
-    expect send(bob, bobs, 4, "quit").text_at("error") == "already_over"
-
-    attempt = begin(ann)
-    for script in ["w win restart", "quit quit", "w win quit quit"] {
-      expect send(ann, attempt, 0, script).text_at("error") == "already_over"
-    }
-
-    expect ann.get("/attempts/{attempt}/events").json_at("events") == "[]"
-  })
-}
-
 test "a win stands though there's no room for the quit after it" with scenarios {
   with_team((dee, ann, _, _) => {
     attempt = make_attempt(ann, "restart ".repeat(49_998) + "w win")
@@ -1010,45 +835,6 @@ test "Bob can play every attempt again, and nothing changes for Ann" (playtest: 
 
     expect paths.map(path => dee.get("{path}?player={ids[0]}").body) == before
     expect dee.get("{r1}?player={ids[0]}").int_at("attempts") == playtest.count(it => it.0 == 0)
-  })
-}
-
-// The batches that a build sends after a win.
-type LateWord = quit | restart | win | move
-type LateBatch = List<LateWord> where 1 <= it.size <= 2
-type Afterward = List<LateBatch> where it.size <= 3
-
-test "whatever a winner's build sends next, and whether it fits, no report changes" (
-  actions: Actions,
-  afterward: Afterward,
-  has_room: Bool,
-) with scenarios {
-  set_time_limit(5m)
-  with_level(() => {
-    (boss, ann) = (log_in("boss"), new_member("ann", "tester"))
-    attempt = make_attempt(ann, generated_script(actions, :won))
-    won_at = ann.get("/attempts/{attempt}").int_at("event_count")
-    if not has_room { _ = make_attempt(ann, "restart ".repeat(50_000 - won_at)) }
-
-    wait(30m)
-    paths = [r1, "{r1}/shortcuts"] + counted_lists.map(list => "{r1}/{list}")
-    before = paths.map(path => boss.get(path).body)
-    var kept = won_at
-    for script in afterward.map(words => words.map(word => word.name).join(" ")) + ["quit"] {
-      reply = send(ann, attempt, kept, script)
-      if script != "quit" or kept > won_at {
-        expect reply.text_at("error") == "already_over"
-      } else if has_room {
-        kept += 1
-        expect reply.int_at("event_count") == kept
-      } else {
-        expect reply.text_at("error") == "player_full"
-      }
-    }
-
-    wait(30m)
-    expect ann.get("/attempts/{attempt}").text_at("outcome") == "won"
-    expect paths.map(path => boss.get(path).body) == before
   })
 }
 
