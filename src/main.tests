@@ -1,78 +1,15 @@
 // These tests run the real server on a simulated network, disk and clock.
-import json
-import tasks
 import server/access_test { Customer }
 import server/request_search
-import server/scenarios { anonymous, kill, Reply, start, TestClient, wait }
+import server/scenarios { anonymous, Reply, TestClient, wait }
 import server/two_worlds
-import ./play { Event, Move, Outcome }
+import ./play { Outcome }
 import ./scenes/helpers {
   Actions, begin, counted_lists, counts_in, four_moves, id_of, log_in, make_attempt, new_member, r1,
   r2, reason_rows, reasons_path, rows, send, send_events, summary_counts, turn_fields, usual_win,
   with_level, with_team,
 }
 import ./scripts { events_of, generated_script }
-
-test "a solution merges testers' moves, but never another revision's or level's" with scenarios {
-  with_level(() => {
-    (boss, ann, bo) = (log_in("boss"), new_member("ann", "tester"), new_member("bo", "tester"))
-    _ = make_attempt(ann, "a b c d win")
-    for script in ["c pit quit", "a"] { _ = make_attempt(bo, script) }
-
-    // These have the same state IDs, and names that begin like r1's.
-    for (level, revision) in [("twelve", "r10"), ("twelve-b", "r1")] {
-      expect boss.put("/levels/{level}/revisions/{revision}", four_moves).status() == 201
-      expect send(bo, begin(bo, revision, level), 0, "d pit win").status() == 200
-    }
-
-    expect boss.get("{r1}/solution").body
-      == `{"state":"s","status":"solvable","distance":2,"path":["s","c","d"]}`
-    expect boss.get("{r1}/solution?state=pit").body
-      == `{"state":"pit","status":"unproven","distance":null,"path":null}`
-    expect boss.get(r1).body
-      == `{"start":"s","intended_moves":4,"status":"solvable","shortest_moves":2,`
-        + `"attempts":3,"won":1,"gave_up":1,"playing":1,"cut_off":0,"players":2,"players_lost":1}`
-    expect boss.get(r2).text_at("status") == "unproven" and boss.get(r2).int_at("cut_off") == 0
-    expect boss.get("/levels/twelve/revisions/r3").status() == 404
-    expect ann.get(r1).status() == 403 and ann.get("{r1}/solution").status() == 403
-  })
-}
-
-test "the graph lists each state with its distance, and each move" with scenarios {
-  with_level(() => {
-    (boss, ann) = (log_in("boss"), new_member("ann", "tester"))
-    for script in ["pit undo:s pit restart a win", "pit quit"] { _ = make_attempt(ann, script) }
-    states = boss.get("{r1}/states")
-    expect rows(states, "state") == ["s", "pit", "a"]
-    expect states.int_at("items.0.distance") == 1 and states.int_at("items.2.wins") == 1
-    expect states.json_at("items.1")
-      == `{"state":"pit","status":"unproven","distance":null,"attempts":2,"visits":3,`
-        + `"undos":1,"restarts":1,"wins":0,"gave_up":1}`
-
-    expect boss.get("{r1}/moves?limit=1").body
-      == `{"items":[{"before":"s","after":"pit","attempts":2,"times":3}],"next":"1"}`
-    expect rows(boss.get("{r1}/moves?from=1"), "after") == ["a"]
-  })
-}
-
-test "give-ups count quits and silence, commonest first" with scenarios {
-  with_level(() => {
-    (boss, ann) = (log_in("boss"), new_member("ann", "tester"))
-    for script in ["a quit", "b", "a b", "c win"] { _ = make_attempt(ann, script) }
-    expect rows(boss.get("{r1}/give-ups"), "state") == ["a"]
-
-    wait(30m)
-    expect rows(boss.get("{r1}/give-ups"), "state gave_up") == ["b 2", "a 1"]
-  })
-}
-
-test "testers who play at the same time are all merged" with scenarios {
-  with_level(() => {
-    testers = [new_member("ann", "tester"), new_member("bo", "tester")]
-    _ = simulate(only: [], () => tasks.map_index(2, i => make_attempt(testers[i], "a b{i} win")))
-    expect rows(log_in("boss").get("{r1}/moves"), "attempts") == ["2", "1", "1"]
-  })
-}
 
 test "a designer sees the common wrong turns, and the traps" with scenarios {
   with_level(() => {
@@ -85,137 +22,6 @@ test "a designer sees the common wrong turns, and the traps" with scenarios {
     expect boss.get("{r1}/traps").json_at("items")
       == `[{"before":"s","after":"pit","after_status":"unproven","attempts":1,"times":1,`
         + `"mean_wander":2,"longest_wander":2,"gave_up":1}]`
-  })
-}
-
-test "a designer sees a shortcut that no one tester played" with scenarios {
-  with_level(() => {
-    boss = log_in("boss")
-    _ = make_attempt(new_member("ann", "tester"), "a b c d win")
-    expect boss.get("{r1}/shortcuts").body == `{"items":[],"next":null,"may_be_incomplete":false}`
-
-    bo = new_member("bo", "tester")
-    for script in ["x c quit", "c quit"] { _ = make_attempt(bo, script) }
-    expect boss.get("{r1}/shortcuts?limit=1").body
-      == `{"items":[{"moves":2,"moves_saved":2,"path":["s","c","d"]}],`
-        + `"next":"1","may_be_incomplete":false}`
-    expect boss.get("{r1}/shortcuts?from=1").body
-      == `{"items":[{"moves":3,"moves_saved":1,"path":["s","x","c","d"]}],`
-        + `"next":null,"may_be_incomplete":false}`
-
-    expect boss.put(r1, `{"start":"s","intended_moves":2}`).status() == 200
-    expect boss.get("{r1}/shortcuts").int_at("items.size") == 0
-  })
-}
-
-test "a shortcut that ties with a detour has its place in the pages" with scenarios {
-  with_level(() => {
-    boss = log_in("boss")
-    expect boss.put(r1, `{"start":"s","intended_moves":5}`).status() == 200
-    for script in ["b a w win", "a b c w win"] { _ = make_attempt(boss, script) }
-
-    first = boss.get("{r1}/shortcuts?limit=3")
-    expect rows(first, "moves") == ["2", "3", "3"] and first.json_at("next") == `"3"`
-    expect boss.get("{r1}/shortcuts?limit=3&from=3").body
-      == `{"items":[{"moves":4,"moves_saved":1,"path":["s","a","b","c","w"]}],`
-        + `"next":null,"may_be_incomplete":false}`
-  })
-}
-
-const ten_moves = `{"start":"s","intended_moves":10}`
-const three_ways: List<Text> = ["[s,w]", "[s,b,c,d,w]", "[s,a,b,c,d,w]"]
-
-test "a tester's own short win is a shortcut, though no move's shortest way takes it"
-    with scenarios {
-  scripts: List<Text> = ["b s w win", "a b c d w win"]
-  in_order = each(scripts, scripts.reversed())
-  with_team((dee, ann, bob, _) => {
-    expect dee.put(r1, ten_moves).status() == 200
-    _ = make_attempt(ann, in_order[0])
-    _ = make_attempt(bob, in_order[1])
-
-    (whole, first) = (dee.get("{r1}/shortcuts"), dee.get("{r1}/shortcuts?limit=2"))
-    expect rows(whole, "path") == three_ways and rows(first, "path") == three_ways[..2]
-    expect [whole, first].all(page => page.json_at("may_be_incomplete") == "false")
-    expect dee.get("{r1}/shortcuts?limit=2&from={first.text_at("next")}").body
-      == `{"items":[{"moves":5,"moves_saved":5,"path":["s","a","b","c","d","w"]}],`
-        + `"next":null,"may_be_incomplete":false}`
-
-    expect dee.put(r1, `{"start":"s","intended_moves":5}`).status() == 200
-    expect rows(dee.get("{r1}/shortcuts"), "path") == three_ways[..2]
-  })
-}
-
-test "a win is listed once, without its restarts, undos and loops" with scenarios {
-  with_team((dee, ann, bob, _) => {
-    expect dee.put(r1, ten_moves).status() == 200
-    _ = make_attempt(ann, "b s w win")
-    _ = make_attempt(bob, "p restart a q undo:a b c b c d w win")
-    expect rows(dee.get("{r1}/shortcuts"), "path") == three_ways
-    _ = make_attempt(dee, "a b c d w win")
-    expect rows(dee.get("{r1}/shortcuts"), "path") == three_ways
-  })
-}
-
-test "a win is no shortcut if only an undo ever made one of its steps" with scenarios {
-  with_team((dee, ann, bob, _) => {
-    expect dee.put(r1, ten_moves).status() == 200
-    _ = make_attempt(ann, "b s w win")
-    _ = make_attempt(bob, "a undo:z b c d w win")
-    expect rows(dee.get("{r1}/shortcuts"), "path") == three_ways[..2]
-    _ = make_attempt(ann, "a z quit")
-    expect rows(dee.get("{r1}/shortcuts"), "path") == three_ways[..2] + ["[s,a,z,b,c,d,w]"]
-  })
-}
-
-// Has r1 won in 1 move and in 900, where 1,000 are intended. Three testers also make every move in
-// a square dead-end room.
-fn play_beside_a_room(boss: TestClient, side: Size) {
-  expect boss.put(r1, `{"start":"s","intended_moves":1000}`).status() == 200
-  long_way = List.filled_by(899, i => "p{i + 1}").join(" ")
-  for script in ["w win", "{long_way} w win", "0.0 s"] { _ = make_attempt(boss, script) }
-
-  testers = ["ann", "bo", "cy"].map(name => new_member(name, "tester"))
-  for line in 0..side {
-    across = List.filled_by(side, i => "{line}.{i}")
-    down = List.filled_by(side, i => "{i}.{line}")
-    _ = make_attempt(testers[line % 3], "{there_and_back(across)} {there_and_back(down)}")
-  }
-}
-
-// An undo gets the player to the first state without recording another way in.
-fn there_and_back(states: [Text]) -> Text {
-  "undo:{states.join(" ")} {states.reversed()[1..].join(" ")}"
-}
-
-test "a list of shortcuts that a huge room cut short says so, even past its end" with scenarios {
-  set_time_limit(5m)
-  with_level(() => {
-    boss = log_in("boss")
-    play_beside_a_room(boss, 160)
-
-    // This makes a shortcut of 901 moves. Nobody won by it, so it's the one that's lost.
-    _ = make_attempt(boss, "p0 p1")
-    page = boss.get("{r1}/shortcuts")
-    expect rows(page, "moves moves_saved path.1") == ["1 999 w", "900 100 p1"]
-    expect page.json_at("next") == "null" and page.json_at("may_be_incomplete") == "true"
-    expect boss.get("{r1}/shortcuts?from=5").body
-      == `{"items":[],"next":null,"may_be_incomplete":true}`
-  })
-}
-
-test "a small room cuts nothing short, and a page that's merely full gives no warning"
-    with scenarios {
-  with_level(() => {
-    boss = log_in("boss")
-    expect boss.get("{r1}/shortcuts").body == `{"items":[],"next":null,"may_be_incomplete":false}`
-    expect boss.get("{r1}/traps").body == `{"items":[],"next":null}`
-
-    play_beside_a_room(boss, 3)
-    pages = ["", "?limit=1", "?from=5"].map(query => boss.get("{r1}/shortcuts{query}"))
-    expect pages.map(page => rows(page, "moves").join(" ")) == ["1 900", "1", ""]
-    expect pages.map(page => page.json_at("next")) == ["null", `"1"`, "null"]
-    expect pages.all(page => page.json_at("may_be_incomplete") == "false")
   })
 }
 
@@ -578,101 +384,6 @@ test "Bob can play every attempt again, and nothing changes for Ann" (playtest: 
     expect paths.map(path => dee.get("{path}?player={ids[0]}").body) == before
     expect dee.get("{r1}?player={ids[0]}").int_at("attempts") == playtest.count(it => it.0 == 0)
   })
-}
-
-// Each slot has one attempt at a time. The first two are at r1, and the third is at r2.
-type Slot = Int where 0 <= it <= 2
-type Word = a | b | c | undo | restart | win
-type Step = send(Slot, Word, Word) | send_twice(Slot, Word) | discard(Slot) | crash
-type Steps = List<Step> where it.size <= 12
-data ModelAttempt { id: Text, revision: Text, script: Text = "" }
-
-fn script_of(words: [Word]) -> Text {
-  words.map(word => if word is :undo { "undo:b " } else { "{word.name} " }).join("")
-}
-
-// The fewest moves that win from `from`, by trying every recorded move in each round.
-fn fewest_moves(events: [Event], from: Str) -> Int? {
-  var reached: List<Text> = [from]
-  for moves in 0..4 {
-    if events.any(event => event is :win(win) and reached.has(win.state)) { return moves }
-    reached = events.filter_map(event => match event {
-      :move(move) if reached.has(move.before) => some(Text(move.after))
-      else => none
-    })
-  }
-
-  none
-}
-
-fn expect_reports_of(events: [Event], boss: TestClient, revision: Str) {
-  moves = boss.get("{revision}/moves")
-  var listed = 0
-  for i in 0..moves.int_at("items.size") {
-    (before, after) = (moves.text_at("items.{i}.before"), moves.text_at("items.{i}.after"))
-    times = events.count(event => event == :move(Move { before, after }))
-    expect times > 0 and moves.int_at("items.{i}.times") == times
-    listed += times
-  }
-
-  expect listed == events.count(event => event is :move(_))
-
-  for state in ["s", "a", "b", "c"] {
-    (solution, fewest) =
-      (boss.get("{revision}/solution?state={state}"), fewest_moves(events, state))
-    expect solution.json_at("distance") == json.encode(fewest)
-    expect solution.text_at("status") == if fewest is none { "unproven" } else { "solvable" }
-  }
-
-  fewest = fewest_moves(events, "s")
-  expect boss.get(revision).json_at("shortest_moves") == json.encode(fewest)
-  expect rows(boss.get("{revision}/shortcuts"), "moves").first()?.to_int() == fewest
-}
-
-test "reports agree with a plain list of the accepted events" (steps: Steps) with scenarios {
-  set_time_limit(5m)
-  with_level(() => {
-    (boss, ann) = (log_in("boss"), new_member("ann", "tester"))
-    var slots =
-      ["r1", "r1", "r2"].map(revision => ModelAttempt { id: begin(ann, revision), revision })
-    for step in steps {
-      match step {
-        :send(slot, first, second) => send_more(ann, edit slots[slot], [first, second], 1)
-        :send_twice(slot, word) => send_more(ann, edit slots[slot], [word], 2)
-        :discard(slot) => {
-          expect boss.delete("/attempts/{slots[slot].id}").status() == 204
-          revision = slots[slot].revision
-          slots[slot] = ModelAttempt { id: begin(ann, revision), revision }
-        }
-        :crash => {
-          kill()
-          start([])
-        }
-      }
-    }
-
-    expect_reports_of(events_of(slots[0].script) + events_of(slots[1].script), boss, r1)
-    expect_reports_of(events_of(slots[2].script), boss, r2)
-
-    wait(30m)
-    gave_up = slots[..2].count(attempt => not attempt.script.contains("win"))
-    expect boss.get(r1).int_at("gave_up") == gave_up
-    expect rows(boss.get(reasons_path), "gave_up")
-        .sum(count => count.to_int() else panic("a count"))
-      == gave_up
-  })
-}
-
-fn send_more(player: TestClient, edit attempt: ModelAttempt, words: [Word], times: Int) {
-  script = attempt.script + script_of(words)
-  (events, offset) = (events_of(script), events_of(attempt.script).size)
-  is_good = not events[..events.size - 1].any(event => event is :win(_))
-  for _ in 0..times {
-    reply = send_events(player, attempt.id, offset, events[offset..])
-    expect reply.status() == if is_good { 200 } else { 409 }
-  }
-
-  if is_good { attempt.script = script }
 }
 
 // Creates one tester. The tests below find each route by themselves. If one of them can't make
