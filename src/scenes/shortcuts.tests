@@ -1,6 +1,5 @@
 // The list of shortcuts, its pages, and its warning that some may be missing.
 import server/scenarios { TestClient }
-import ../scripts
 import ./helpers { log_in, make_attempt, new_member, r1, rows, with_level, with_team }
 
 test "a designer sees a shortcut that no one tester played" with scenarios {
