@@ -1,7 +1,8 @@
 // Beginning, listing and discarding attempts, and who may see them.
-import server/scenarios { wait }
+import server/scenarios { kill, start, wait }
 import ./helpers {
-  begin, log_in, make_attempt, new_member, r1, r2, send, usual_win, with_level, with_team,
+  begin, counts_in, log_in, make_attempt, new_member, r1, r2, send, usual_win, with_level,
+  with_team,
 }
 
 test "an attempt begins at the start of a declared revision, which then can't move" with scenarios {
@@ -12,6 +13,18 @@ test "an attempt begins at the start of a declared revision, which then can't mo
 
     expect boss.put(r1, `{"start":"t","intended_moves":4}`).status() == 409
     expect boss.put(r2, `{"start":"t","intended_moves":4}`).status() == 200
+  })
+}
+
+test "an idempotency key begins one attempt for each player, even across a kill" with scenarios {
+  with_team((dee, ann, bob, _) => {
+    retrier = ann.with_header("idempotency-key", "sitting-1")
+    attempt = begin(retrier)
+    kill()
+    start([])
+    expect begin(retrier) == attempt
+    expect begin(bob.with_header("idempotency-key", "sitting-1")) != attempt
+    expect counts_in(dee.get(r1), "attempts players") == [2, 2]
   })
 }
 

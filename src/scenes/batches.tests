@@ -5,7 +5,7 @@ import server/scenarios { kill, start, wait }
 import ../scripts { events_of, generated_script }
 import ./helpers {
   Actions, begin, counted_lists, counts_in, log_in, make_attempt, new_member, r1, reason_rows, rows,
-  send, with_level, with_team,
+  send, send_events, with_level, with_team,
 }
 
 test "events are read back as they were sent, even after a kill" with scenarios {
@@ -46,6 +46,44 @@ test "a batch that doesn't follow on is refused whole, and a retry changes nothi
     for _ in 0..2 {
       expect send(ann, attempt, 2, "quit").int_at("event_count") == 3
     }
+  })
+}
+
+test "a state ID has at most 128 bytes, however few characters those are" with scenarios {
+  with_team((_, ann, _, _) => {
+    (attempt, longest) = (begin(ann), "é".repeat(64))
+
+    // No Event can hold the longer ID, so this batch is written out.
+    too_long = `{"offset":0,"events":[{"type":"move","before":"s","after":"a"},`
+      + `{"type":"move","before":"a","after":"`
+      + longest
+      + `x"}]}`
+    expect ann.post("/attempts/{attempt}/events", too_long).status() == 400
+    expect ann.get("/attempts/{attempt}/events").json_at("events") == "[]"
+
+    reply = send(ann, attempt, 0, "a {longest}")
+    expect reply.status() == 200 and reply.int_at("event_count") == 2
+  })
+}
+
+test "a batch of over 1 MiB leaves a give-up, until it's sent in parts" with scenarios {
+  set_time_limit(5m)
+  with_team((_, ann, _, _) => {
+    attempt = make_attempt(ann, "c")
+    states = List.filled_by(4_000, i => "{i}".pad_start(128, 'x'))
+    events = events_of("{states.join(" ")} win", from: "c")
+    refusal = send_events(ann, attempt, 1, events)
+    expect refusal.status() == 413 and refusal.text_at("error") == "too_large"
+    shown = ann.get("/attempts/{attempt}")
+    expect shown.text_at("outcome") == "playing" and shown.int_at("event_count") == 1
+    wait(31m)
+    expect ann.get("/attempts/{attempt}").text_at("outcome") == "gave_up"
+
+    first = send_events(ann, attempt, 1, events[..2_000])
+    expect first.status() == 200 and first.text_at("outcome") == "playing"
+    rest = send_events(ann, attempt, 2_001, events[2_000..])
+    expect rest.status() == 200
+    expect rest.text_at("outcome") == "won" and rest.int_at("event_count") == 4_002
   })
 }
 

@@ -77,6 +77,20 @@ test "a win stands though there's no room for the quit after it" with scenarios 
   })
 }
 
+test "a win that's refused along with its quit is accepted without it" with scenarios {
+  with_team((_, ann, _, _) => {
+    attempt = make_attempt(ann, "restart ".repeat(49_998))
+    refusal = send(ann, attempt, 49_998, "w win quit")
+    expect refusal.status() == 409 and refusal.text_at("error") == "player_full"
+    shown = ann.get("/attempts/{attempt}")
+    expect shown.text_at("outcome") == "cut_off" and shown.int_at("event_count") == 49_998
+
+    reply = send(ann, attempt, 49_998, "w win")
+    expect reply.status() == 200
+    expect reply.text_at("outcome") == "won" and reply.int_at("event_count") == 50_000
+  })
+}
+
 test "an attempt that was cut off has no reason" with scenarios {
   with_team((dee, ann, _, _) => {
     _ = make_attempt(dee, usual_win)

@@ -57,7 +57,9 @@ pub fn id_of(viewer: TestClient, name: Str) -> Text {
 // Begins an attempt, and returns its id.
 pub fn begin(player: TestClient, revision: Str = "r1", level: Str = "twelve") -> Text {
   body = json.object().put("level", level).put("revision", revision).finish()
-  player.post("/attempts", body).text_at("id")
+  reply = player.post("/attempts", body)
+  expect reply.status() == 201
+  reply.text_at("id")
 }
 
 pub fn send_events(player: TestClient, attempt: Str, offset: Int, events: [Event]) -> Reply {

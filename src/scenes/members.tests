@@ -1,7 +1,8 @@
 // Adding and removing members, and signing in.
-import server/scenarios { anonymous, start }
+import server/scenarios { anonymous, start, wait }
 import ./helpers {
-  add_member, id_of, log_in, make_attempt, new_member, r1, usual_win, with_server, with_team,
+  add_member, counts_in, id_of, log_in, make_attempt, new_member, r1, send, usual_win, with_server,
+  with_team,
 }
 
 test "designers add and remove people of a lower role" with scenarios {
@@ -17,6 +18,17 @@ test "designers add and remove people of a lower role" with scenarios {
     expect dee.delete("/members/{people.text_at("items.0.id")}").status() == 403
     expect dee.delete("/members/{people.text_at("items.2.id")}").status() == 204
     expect ann.get("/members").status() == 401
+  })
+}
+
+test "someone who's removed and added again is another player" with scenarios {
+  with_team((dee, _, bob, _) => {
+    first = make_attempt(bob, "p quit")
+    expect dee.delete("/members/{id_of(dee, "bob")}").status() == 204
+    new_bob = new_member("bob", "tester")
+    _ = make_attempt(new_bob, "w win")
+    expect counts_in(dee.get(r1), "attempts players players_lost") == [2, 2, 1]
+    expect new_bob.get("/attempts/{first}").status() == 404
   })
 }
 
@@ -77,5 +89,29 @@ test "a member changes the password that they were given" with scenarios {
     expect ann.put("/me/password", change).status() == 200
     expect anonymous().post("/login", `{"name":"ann","password":"ann password"}`).status() == 401
     expect anonymous().post("/login", `{"name":"ann","password":"only ann knows"}`).status() == 200
+  })
+}
+
+test "a member's 21st sign-in ends their least recently used token" with scenarios {
+  with_team((dee, _, _, cat) => {
+    attempt = make_attempt(cat, "a")
+    later = List.filled_by(20, _ => log_in("cat"))
+    expect send(cat, attempt, 1, "b", from: "a").status() == 401
+    expect dee.get("/attempts/{attempt}").int_at("event_count") == 1
+
+    reply = send(later[0], attempt, 1, "b", from: "a")
+    expect reply.status() == 200
+    expect reply.text_at("outcome") == "playing" and reply.int_at("event_count") == 2
+  })
+}
+
+test "a token ends after 30 days, even if it's in use" with scenarios {
+  set_time_limit(5m)
+  with_server(() => {
+    ann = new_member("ann", "tester")
+    wait(29 * 24h)
+    expect ann.get("/attempts").status() == 200
+    wait(25h)
+    expect ann.get("/attempts").status() == 401 and log_in("ann").get("/attempts").status() == 200
   })
 }

@@ -1,8 +1,8 @@
 // Wrong turns, the wanders after them, and traps.
 import server/scenarios
 import ./helpers {
-  id_of, log_in, make_attempt, new_member, r1, reason_rows, rows, turn_fields, usual_win,
-  with_level, with_team,
+  id_of, log_in, make_attempt, new_member, r1, reason_rows, reasons_path, rows, turn_fields,
+  usual_win, with_level, with_team,
 }
 
 test "a designer sees the common wrong turns, and the traps" with scenarios {
@@ -16,6 +16,20 @@ test "a designer sees the common wrong turns, and the traps" with scenarios {
     expect boss.get("{r1}/traps").json_at("items")
       == `[{"before":"s","after":"pit","after_status":"unproven","attempts":1,"times":1,`
         + `"mean_wander":2,"longest_wander":2,"gave_up":1}]`
+  })
+}
+
+test "once a shortcut is found, a step of the intended solution can take the blame" with scenarios {
+  with_team((dee, ann, bob, _) => {
+    _ = make_attempt(dee, "a b c w win")
+    _ = make_attempt(ann, "a quit")
+    expect dee.get("{r1}/wrong-turns").json_at("items") == "[]"
+    expect rows(dee.get(reasons_path), "kind before state distance") == ["on_course null a 3"]
+
+    _ = make_attempt(bob, "w win")
+    expect rows(dee.get("{r1}/wrong-turns"), turn_fields) == ["s a 2 2 0 0 1"]
+    expect dee.get("{r1}/traps").json_at("items") == "[]"
+    expect rows(dee.get(reasons_path), "kind before state") == ["wandering s a"]
   })
 }
 
