@@ -4,9 +4,8 @@ must only panic explicitly
 import sorted { SortedMap }
 import ./lines
 import ./play { Move, Play, StateId }
-import ./shortcuts { are_along, is_shortcut }
-import ./shortest_ways { are_distinct, Id, is_node, state_of, Ways }
-import ./state_map { StateMap }
+import ./shortest_ways { are_along, are_distinct, Id, is_node, state_of, Ways }
+import ./state_map { is_shortcut, StateMap }
 
 // Returns the attempt's line without its loops, if it was won and that's a short enough solution.
 pub fn path_of(play: Play, map: StateMap, start: StateId, intended: Size) -> List<StateId>? {

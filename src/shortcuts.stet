@@ -11,15 +11,11 @@ import ./lines { has_no_repeat }
 import ./play { Move, StateId }
 import ./short_wins { ShortWins }
 import ./shortest_ways {
-  are_distinct, are_measured, distances_from, Id, is_backward, is_kept, is_node, Link,
-  measures_from, state_of, Ways,
+  are_along, are_distinct, are_measured, distances_from, Id, is_backward, is_kept, is_node, Link,
+  measures_from, state_of, states_along, Ways,
 }
-import ./state_map { is_solution, StateMap }
+import ./state_map { is_shortcut, StateMap }
 import ./tie_search { Search }
-
-pub spec fn is_shortcut(path: [StateId], start: StateId, intended: Size, map: StateMap) -> Bool {
-  is_solution(path, start, map.plays) and path.size - 1 < intended and has_no_repeat(path)
-}
 
 // Whether `path` gets to its move at `place` in the fewest moves, and wins in the fewest after it.
 spec fn is_shortest_through(
@@ -227,13 +223,6 @@ fn show(edit shown: Set<(Id, Id)>, ids: [Id]) {
   }
 
   for i in 1..ids.size { shown.add((ids[i - 1], ids[i])) }
-}
-
-fn states_along(ids: [Id], ways: Ways) -> List<StateId> {
-  proved require every id in ids { is_node(ways.nodes, id) }
-  claim are_along(result, ids, ways)
-
-  ids.map(id => ways.nodes[id].state)
 }
 
 fn is_on(shortest: [StateId], ways: Ways, link: Link) -> Bool {

@@ -164,6 +164,18 @@ pub fn Ways.new(map: StateMap, start: StateId, intended: Size) -> Ways {
   ways
 }
 
+// Whether `ids` are the nodes of the path's states.
+pub spec fn are_along(path: [StateId], ids: [Id], ways: Ways) -> Bool {
+  path.size == ids.size and every i in 0..ids.size { state_of(ways.nodes, ids[i]) == path[i] }
+}
+
+pub fn states_along(ids: [Id], ways: Ways) -> List<StateId> {
+  proved require every id in ids { is_node(ways.nodes, id) }
+  claim are_along(result, ids, ways)
+
+  ids.map(id => ways.nodes[id].state)
+}
+
 pub spec fn are_measured(nodes: [Node], map: StateMap, to_start: Distances) -> Bool {
   every node in nodes {
     to_start.get(node.state) == node.from_start and map.distance(node.state) == node.to_win

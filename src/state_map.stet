@@ -1,6 +1,7 @@
 // One revision's attempts, merged into a graph whose edges are their moves.
 import json { Json }
 import ./distances { Distances }
+import ./lines { has_no_repeat }
 import ./play { Event, Move, Play, StateId, Win }
 
 pub spec fn was_recorded(event: Event, plays: [Play]) -> Bool {
@@ -16,6 +17,11 @@ pub spec fn is_solution(path: [StateId], from: StateId, plays: [Play]) -> Bool {
       was_recorded(:move(Move { before: path[i - 1], after: path[i] }), plays)
     }
     and was_recorded(:win(Win { state: path[path.size - 1] }), plays)
+}
+
+// A shortcut is a solution that has fewer moves than intended, and visits no state twice.
+pub spec fn is_shortcut(path: [StateId], start: StateId, intended: Size, map: StateMap) -> Bool {
+  is_solution(path, start, map.plays) and path.size - 1 < intended and has_no_repeat(path)
 }
 
 pub type StateMap {

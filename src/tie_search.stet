@@ -67,8 +67,8 @@ pub spec fn is_simple_solution(ways: Ways, path: [Id]) -> Bool {
 pub spec data Shortcut { path: List<Id>, place: Int }
 
 // Whether `path` takes a shortest way to its move at `place`, and a shortest way on to a win, and
-// has no state twice.
-pub spec fn is_shortcut(ways: Ways, path: [Id], place: Int) -> Bool {
+// has no state twice. If that move is a link, the path is short enough, and so is its shortcut.
+pub spec fn is_simple_and_shortest(ways: Ways, path: [Id], place: Int) -> Bool {
   0 <= place < path.size - 1
     and every i in 0..=place { from_start(ways.nodes, path[i]) == i }
     and every i in place + 1..path.size { to_win(ways.nodes, path[i]) == path.size - 1 - i }

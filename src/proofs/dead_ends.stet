@@ -16,7 +16,7 @@ spec fn is_on_way_in(ways: Ways, path: [Id], place: Int, id: Id) -> Bool {
 
 spec fn lies_on(ways: Ways, shortcut: Shortcut, ends: Ends) -> Bool {
   (path, place) = (shortcut.path, shortcut.place)
-  is_shortcut(ways, path, place)
+  is_simple_and_shortest(ways, path, place)
     and is_on_way_in(ways, path, place, ends.back)
     and place < place_of_on(ways, path, ends)
     and path.get(place_of_on(ways, path, ends)) == ends.on
@@ -40,12 +40,14 @@ proof fn ends_can_finish(ways: Ways, shortcut: Shortcut, ends: Ends) {
 }
 
 pub proof fn path_is_a_shortcut(ways: Ways, path: [Id], place: Int, link: Link) {
-  require is_shortcut(ways, path, place), path[place] == link.before, path[place + 1] == link.after
+  require is_simple_and_shortest(ways, path, place),
+    path[place] == link.before,
+    path[place + 1] == link.after
   claim has_shortcut(ways, link)
 }
 
 proof fn length_rises_inward(ways: Ways, path: [Id], place: Int, i: Int, j: Int) {
-  require is_shortcut(ways, path, place), 0 <= i <= j <= place
+  require is_simple_and_shortest(ways, path, place), 0 <= i <= j <= place
   claim length(ways.nodes, path[i]) <= length(ways.nodes, path[j])
   decreases j - i
 

@@ -122,10 +122,6 @@ proof fn ways_have_shortcut(
   }
 }
 
-pub spec fn are_along(path: [StateId], ids: [Id], ways: Ways) -> Bool {
-  path.size == ids.size and every i in 0..ids.size { state_of(ways.nodes, ids[i]) == path[i] }
-}
-
 spec fn is_listed(paths: [List<StateId>], ways: Ways, move: (Id, Id)) -> Bool {
   opaque
   state_of(ways.nodes, move.0) is some(before)
