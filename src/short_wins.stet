@@ -4,7 +4,7 @@ must only panic explicitly
 import sorted { SortedMap }
 import ./lines
 import ./play { Move, Play, StateId }
-import ./shortest_ways { are_along, are_distinct, Id, is_node, state_of, Ways }
+import ./shortest_ways { are_along, are_distinct, are_indexed, Id, ids_along, is_node, Ways }
 import ./state_map { is_shortcut, StateMap }
 
 // Returns the attempt's line without its loops, if it was won and that's a short enough solution.
@@ -25,7 +25,8 @@ pub fn path_of(play: Play, map: StateMap, start: StateId, intended: Size) -> Lis
 }
 
 // Each key is a path's size and its nodes. Those are what the search returns, so a page that skips
-// many shortcuts never has to spell out their states.
+// many shortcuts never has to spell out their states. Wins that tie go by their nodes, and
+// so not by who played first.
 pub type ShortWins { waiting: SortedMap<(Size, List<Id>), ()>, pub readonly ways: ProofOnly<Ways> }
   claim @waiting.is_valid() and are_distinct(@ways.nodes)
   claim every key: (Size, List<Id>) {
@@ -52,36 +53,30 @@ pub spec fn ShortWins.is_without(self, ids: [Id], earlier: ShortWins) -> Bool {
   }
 }
 
-// Has everyone's short win but `listed`.
+// Has everyone's short win, once each.
 pub fn ShortWins.new(
   map: StateMap,
   start: StateId,
   intended: Size,
   ways: Ways,
-  listed: [StateId],
+  ids_by_state: Map<Str, Id>,
 ) -> ShortWins {
-  proved require are_distinct(ways.nodes)
+  proved require are_distinct(ways.nodes) and are_indexed(ids_by_state, ways)
   claim identical(result.ways, ways)
   claim every path: List<StateId> {
-    if result.has(path) { is_shortcut(path, start, intended, map) and path != listed }
+    if result.has(path) { is_shortcut(path, start, intended, map) }
   }
 
   claim every play in map.plays {
     if play.outcome is :won and lines.without_loops(play.events, start) returns path {
-      if is_shortcut(path, start, intended, map) { path == listed or result.has(path) }
+      if is_shortcut(path, start, intended, map) { result.has(path) }
     }
   }
-
-  var id_of = Map<Str, Id>()
-  for id: Id, node in ways.nodes { id_of[node.state] = id }
 
   var wins = ShortWins { waiting: SortedMap.new(), ways: proof_only(ways) }
   for play in map.plays {
     path = path_of(play, map, start, intended) else continue
-    if path == listed { continue }
-    ids = path.map(state => id_of.get(state) else panic("a shortcut's states have nodes"))
-    prove are_along(path, ids, ways)
-    wins.add(ids)
+    wins.add(ids_along(path, ids_by_state, ways))
   }
 
   wins

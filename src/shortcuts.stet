@@ -1,7 +1,13 @@
 // Solutions that are shorter than the designer intended.
 //
-// There can be exponentially many, so this shows one for each recorded move: a shortest solution
-// through that move, if any of the shortest visits no state twice. It also shows each player's own.
+// There can be exponentially many, so the list is merged from three sources. It goes by length, and
+// paths of one length come in this order:
+//
+// 1. The solution that `…/solution` shows. The search can't be left to find it, since it may have
+//    no moves, the search may give up, and of several that tie it may choose another.
+// 2. For each recorded move that no earlier path makes, a shortest solution through it that visits
+//    no state twice, if tie_search finds one. These go in the order of `Ways.links`.
+// 3. The players' own short wins that aren't yet listed, in the order that `ShortWins` keeps.
 must only panic explicitly
 
 part proofs/gathering, proofs/shortcuts
@@ -11,8 +17,8 @@ import ./lines { has_no_repeat }
 import ./play { Move, StateId }
 import ./short_wins { ShortWins }
 import ./shortest_ways {
-  are_along, are_distinct, are_measured, distances_from, Id, is_backward, is_kept, is_node, Link,
-  measures_from, state_of, states_along, Ways,
+  are_along, are_distinct, are_measured, distances_from, Id, ids_along, is_backward, is_kept,
+  is_node, Link, measures_from, state_of, states_along, Ways,
 }
 import ./state_map { is_shortcut, StateMap }
 import ./tie_search { Search }
@@ -113,73 +119,71 @@ pub fn find(
   if shortest.size - 1 >= intended or count == 0 { return Listing {} }
 
   ways = Ways(map, start, intended)
-  var found = Gathering(shortest, ShortWins(map, start, intended, ways, shortest), skip)
-  var search = Search(budget), shown = Set<(Id, Id)>(), has_stopped = false
-  spec at_first = found
-  for done, link in ways.links {
-    invariant identical(found.wins.ways, ways) and found.paths.size <= count
-    invariant if ways.links.get(done) is some(next) {
-      are_behind(found.paths, next.length, ways, shortest, shown)
-    }
+  ids_by_state = ways.ids_by_state()
+  var list = Gathering { to_skip: skip, wins: ShortWins(map, start, intended, ways, ids_by_state) }
+  spec at_first = list
 
-    invariant search.is_sound(ways)
-    invariant found.has_only_shortcuts(start, intended, map)
-    invariant skip > 0 or (found.has_kept(at_first) and lists_all(found.paths, ways, shown))
-    invariant search.has_given_up or are_settled(ways.links[..done], ways, shortest, shown)
+  // The shortest solution goes first. It's added like any path, so no other source repeats it.
+  list.add(ids_along(shortest, ids_by_state, ways), ways)
+
+  var search = Search(budget), has_stopped = false
+  for done, link in ways.links {
+    invariant identical(list.wins.ways, ways) and list.paths.size <= count
+    invariant list.has_only_shortcuts(start, intended, map) and search.is_sound(ways)
+    invariant if ways.links.get(done) is some(next) { list.has_at_most(next.length) }
+    invariant skip > 0 or (list.has_kept(at_first) and list.paths.first() == shortest)
+    invariant search.has_given_up or are_settled(ways.links[..done], ways, list.covered)
 
     // A win waits until the search is past its length, and so can't find it too.
-    found.add_wins(link.length, count, ways)
-    prove are_behind(found.paths, link.length, ways, shortest, shown)
-    prove if ways.links.get(done + 1) is some(next) { link.length <= next.length }
-    if found.paths.size == count { break }
+    list.add_wins(link.length, count, ways)
+    if list.paths.size == count { break }
 
-    // Shortcuts come shortest first, so an earlier one with this move is a shortest through it.
-    if shown.has((link.before, link.after)) or is_on(shortest, ways, link) { continue }
+    if list.covers(link) { continue }
     if search.is_spent() {
       has_stopped = true
       break
     }
 
     ids = search.solution_through(ways, link) else continue
-    spec path = states_along(ids, ways)
-    prove is_shortcut(path, start, intended, map)
-    proof path_is_new(found.paths, path, link, ways, shortest, shown)
-    proof path_lists_its_moves(found.paths, path, ids, ways)
-    spec shown_before = shown
-    show(edit shown, ids)
-    prove is_shown(path, ways, shown)
-    proof paths_stay_behind(found.paths, link.length, ways, shortest, shown_before, shown)
-    found.add(ids, ways)
-    prove are_behind(found.paths, link.length, ways, shortest, shown)
+    prove is_shortcut(states_along(ids, ways), start, intended, map)
+    proof path_is_new(list, ids, link, ways)
+    list.add(ids, ways)
   }
 
-  found.add_wins(intended, count, ways)
-  prove skip > 0 or (found.has_kept(at_first) and found.paths.first() == shortest)
-  proof no_move_is_left_out(ways, map, start, intended, found.paths, shown)
-  Listing { paths: found.paths, may_be_incomplete: has_stopped or search.has_given_up }
+  list.add_wins(intended, count, ways)
+  prove skip > 0 or list.has_kept(at_first)
+  proof no_move_is_left_out(ways, map, start, intended, list.paths, list.covered)
+  Listing { paths: list.paths, may_be_incomplete: has_stopped or search.has_given_up }
 }
 
-// A page's paths so far, and the wins that haven't yet been added or skipped.
-type Gathering { paths: List<List<StateId>>, to_skip: Size, wins: ShortWins }
+// The list so far. Paths that come before the page are worked out too, but only counted.
+type Gathering {
+  paths: List<List<StateId>> = [],  // those on the page
+  to_skip: Size,
+  covered: Set<(Id, Id)> = Set(),  // the moves of every path so far, even one that was skipped
+  wins: ShortWins,                 // those that are still to come
+}
   claim is_in_order(@paths) and come_before(@paths, @wins)
+  claim every path in @paths { is_covered(path, @wins.ways, @covered) }
 
-fn Gathering.new(shortest: List<StateId>, take wins: ShortWins, skip: Size) -> Gathering {
-  proved require come_before([shortest], wins)
+// Whether a path so far makes this move. The shortest come first, so that's the move's shortcut.
+fn Gathering.covers(self, link: Link) -> Bool { @covered.has((link.before, link.after)) }
 
-  if skip == 0 { return Gathering { paths: [shortest], to_skip: 0, wins } }
-  Gathering { paths: [], to_skip: skip - 1, wins }
-}
-
-// Adds or skips the list's next path.
+// Adds or skips the list's next path, from whichever source. A win by that path no longer waits.
 fn Gathering.add(edit self, ids: [Id], ways: Ways) {
   proved require identical(@wins.ways, ways) and every id in ids { is_node(ways.nodes, id) }
   proved require every path in @paths { path.size <= ids.size and not are_along(path, ids, ways) }
   proved require @wins.have_at_least(ids.size - 1)
   claim @wins.is_without(ids, old @wins) and @goes_on_from(old self)
+  claim every i in 1..ids.size { @covered.has((ids[i - 1], ids[i])) }
   claim @paths
     == if old @to_skip == 0 { old @paths + [states_along(ids, ways)] } else { old @paths }
 
+  spec path = states_along(ids, ways)
+  proof path_lists_its_moves(@paths, path, ids, ways)
   @wins.remove(ids)
+  add_moves(edit @covered, ids)
+  prove is_covered(path, ways, @covered)
   if @to_skip == 0 { @paths.push(states_along(ids, ways)) } else { @to_skip -= 1 }
 }
 
@@ -189,9 +193,6 @@ fn Gathering.add_wins(edit self, moves: Size, count: Size, ways: Ways) {
   claim identical(@wins.ways, ways) and @paths.size <= count
   claim @goes_on_from(old self) and @only_added_wins(old self, moves)
   claim @paths.size == count or @wins.have_at_least(moves)
-  claim every shown: Set<(Id, Id)> {
-    if lists_all(old @paths, ways, shown) { lists_all(@paths, ways, shown) }
-  }
 
   while @paths.size < count {
     ids = @wins.shortest_under(moves) else return
@@ -201,33 +202,12 @@ fn Gathering.add_wins(edit self, moves: Size, count: Size, ways: Ways) {
   }
 }
 
-// Whether `shown` has each of the path's moves.
-spec fn is_shown(path: [StateId], ways: Ways, shown: Set<(Id, Id)>) -> Bool {
-  every i in 1..path.size {
-    every link in ways.links {
-      if makes(path, i - 1, ways, link) { shown.has((link.before, link.after)) }
-    }
-  }
-}
-
-spec fn makes(path: [StateId], place: Int, ways: Ways, link: Link) -> Bool {
-  path.get(place) == state_of(ways.nodes, link.before)
-    and path.get(place + 1) == state_of(ways.nodes, link.after)
-}
-
-fn show(edit shown: Set<(Id, Id)>, ids: [Id]) {
-  claim every move in old shown { shown.has(move) }
-  claim every i in 1..ids.size { shown.has((ids[i - 1], ids[i])) }
-  claim every move in shown {
-    (old shown).has(move) or any i in 1..ids.size { move == (ids[i - 1], ids[i]) }
+fn add_moves(edit moves: Set<(Id, Id)>, ids: [Id]) {
+  claim every move in old moves { moves.has(move) }
+  claim every i in 1..ids.size { moves.has((ids[i - 1], ids[i])) }
+  claim every move in moves {
+    (old moves).has(move) or any i in 1..ids.size { move == (ids[i - 1], ids[i]) }
   }
 
-  for i in 1..ids.size { shown.add((ids[i - 1], ids[i])) }
-}
-
-fn is_on(shortest: [StateId], ways: Ways, link: Link) -> Bool {
-  proved require ways.links.has(link)
-
-  place = link.before.from_start
-  shortest.get(place) == link.before.state and shortest.get(place + 1) == link.after.state
+  for i in 1..ids.size { moves.add((ids[i - 1], ids[i])) }
 }

@@ -133,6 +133,10 @@ pub fn Ways.new(map: StateMap, start: StateId, intended: Size) -> Ways {
 
   to_start = distances_from(start, map)
   var ways = Ways { moves: proof_only(map.moves) }, ids = Map<Str, Id>()
+
+  // If someone won at the start, that's a solution with no moves, and no link need add its node.
+  if map.distance(start) == 0 and intended > 0 { ids[start] = ways.add_node(start, map, to_start) }
+
   moves = short_moves(map, to_start, intended)
   for done, (length, _, before, after) in moves {
     invariant identical(ways.moves, map.moves)
@@ -174,6 +178,29 @@ pub fn states_along(ids: [Id], ways: Ways) -> List<StateId> {
   claim are_along(result, ids, ways)
 
   ids.map(id => ways.nodes[id].state)
+}
+
+// Whether each of these states is given its own node.
+pub spec fn are_indexed(ids_by_state: Map<Str, Id>, ways: Ways) -> Bool {
+  every state, id in ids_by_state {
+    is_node(ways.nodes, id) and ways.nodes[Int(id)].state == state
+  }
+}
+
+pub fn Ways.ids_by_state(self) -> Map<Str, Id> {
+  claim are_indexed(result, self)
+
+  var ids = Map<Str, Id>()
+  for id: Id, node in @nodes { ids[node.state] = id }
+  ids
+}
+
+// `path` has to be a solution that's shorter than intended.
+pub fn ids_along(path: [StateId], ids_by_state: Map<Str, Id>, ways: Ways) -> List<Id> {
+  proved require are_indexed(ids_by_state, ways)
+  claim are_along(path, result, ways)
+
+  path.map(state => ids_by_state.get(state) else panic("a shortcut's states have nodes"))
 }
 
 pub spec fn are_measured(nodes: [Node], map: StateMap, to_start: Distances) -> Bool {

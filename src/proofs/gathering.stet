@@ -1,4 +1,4 @@
-// What stays true as the search's paths and the players' wins are merged into one list.
+// What stays true as the three sources of shortcuts are merged into one list.
 part of shortcuts
 
 // Whether each win that's waiting could be listed after `paths`.
@@ -11,47 +11,33 @@ spec fn come_before(paths: [List<StateId>], wins: ShortWins) -> Bool {
   }
 }
 
-// Whether a path of this many moves could be listed after `paths`, if it has a move that's neither
-// in `shown` nor on `shortest`.
-spec fn are_behind(
-  paths: [List<StateId>],
-  moves: Int,
-  ways: Ways,
-  shortest: [StateId],
-  shown: Set<(Id, Id)>,
-) -> Bool {
-  opaque
-  every path in paths {
-    path.size <= moves + 1
-      and (path.size <= moves or path == shortest or is_shown(path, ways, shown))
+spec fn makes(path: [StateId], place: Int, ways: Ways, link: Link) -> Bool {
+  path.get(place) == state_of(ways.nodes, link.before)
+    and path.get(place + 1) == state_of(ways.nodes, link.after)
+}
+
+// Whether `covered` has each of the path's moves.
+spec fn is_covered(path: [StateId], ways: Ways, covered: Set<(Id, Id)>) -> Bool {
+  every i in 1..path.size {
+    every link in ways.links {
+      if makes(path, i - 1, ways, link) { covered.has((link.before, link.after)) }
+    }
   }
 }
 
-proof fn path_is_new(
-  paths: [List<StateId>],
-  path: List<StateId>,
-  link: Link,
-  ways: Ways,
-  shortest: [StateId],
-  shown: Set<(Id, Id)>,
-) {
-  require are_behind(paths, link.length, ways, shortest, shown), path.size == link.length + 1
-  require ways.links.has(link), not shown.has((link.before, link.after))
-  require makes(path, shortest_ways.from_start(ways.nodes, link.before), ways, link)
-  require not makes(shortest, shortest_ways.from_start(ways.nodes, link.before), ways, link)
-  claim not paths.has(path)
+// A path that makes a move which isn't yet covered can't be in the list already.
+proof fn path_is_new(list: Gathering, ids: [Id], link: Link, ways: Ways) {
+  require identical(list.wins.ways, ways), ways.links.has(link), not list.covers(link)
+  require ids.get(shortest_ways.from_start(ways.nodes, link.before)) == link.before
+  require ids.get(shortest_ways.from_start(ways.nodes, link.before) + 1) == link.after
+  claim every path in list.paths { not are_along(path, ids, ways) }
+
+  place = shortest_ways.from_start(ways.nodes, link.before)
+  prove every path in list.paths { not makes(path, place, ways, link) }
 }
 
-proof fn paths_stay_behind(
-  paths: [List<StateId>],
-  moves: Int,
-  ways: Ways,
-  shortest: [StateId],
-  shown: Set<(Id, Id)>,
-  more: Set<(Id, Id)>,
-) {
-  require are_behind(paths, moves, ways, shortest, shown), every move in shown { more.has(move) }
-  claim are_behind(paths, moves, ways, shortest, more)
+spec fn Gathering.has_at_most(self, moves: Int) -> Bool {
+  every path in @paths { path.size - 1 <= moves }
 }
 
 spec fn Gathering.has_only_shortcuts(self, start: StateId, intended: Size, map: StateMap) -> Bool {
@@ -60,18 +46,21 @@ spec fn Gathering.has_only_shortcuts(self, start: StateId, intended: Size, map: 
   }
 }
 
-// Whether this skips nothing, and has lost none of the paths or wins that `first` had.
+// Whether this skips nothing, so that its paths have each covered move, and it has lost none of the
+// wins that `first` had.
 spec fn Gathering.has_kept(self, first: Gathering) -> Bool {
   opaque
-  @to_skip == 0 and first.paths.is_prefix_of(@paths) and every path: List<StateId> {
+  @to_skip == 0 and lists_all(@paths, @wins.ways, @covered) and every path: List<StateId> {
     if first.wins.has(path) { @paths.has(path) or @wins.has(path) }
   }
 }
 
 spec fn Gathering.goes_on_from(self, earlier: Gathering) -> Bool {
-  earlier.paths.is_prefix_of(@paths) and every first: Gathering {
-    if earlier.has_kept(first) { @has_kept(first) }
-  }
+  earlier.paths.is_prefix_of(@paths)
+    and every move in earlier.covered { @covered.has(move) }
+    and every first: Gathering {
+      if earlier.has_kept(first) { @has_kept(first) }
+    }
 }
 
 // Whether each new path was one of `earlier`'s wins, with fewer than this many moves.

@@ -129,8 +129,8 @@ spec fn is_listed(paths: [List<StateId>], ways: Ways, move: (Id, Id)) -> Bool {
     and has_move(paths, before, after)
 }
 
-spec fn lists_all(paths: [List<StateId>], ways: Ways, shown: Set<(Id, Id)>) -> Bool {
-  every move in shown { is_listed(paths, ways, move) }
+spec fn lists_all(paths: [List<StateId>], ways: Ways, covered: Set<(Id, Id)>) -> Bool {
+  every move in covered { is_listed(paths, ways, move) }
 }
 
 proof fn path_lists_its_moves(paths: [List<StateId>], path: List<StateId>, ids: [Id], ways: Ways) {
@@ -141,13 +141,10 @@ proof fn path_lists_its_moves(paths: [List<StateId>], path: List<StateId>, ids: 
   }
 }
 
-// Whether each of `links` that has a shortcut is in `shown`, or on `shortest`.
-spec fn are_settled(links: [Link], ways: Ways, shortest: [StateId], shown: Set<(Id, Id)>) -> Bool {
+// Whether each of `links` that has a shortcut is covered.
+spec fn are_settled(links: [Link], ways: Ways, covered: Set<(Id, Id)>) -> Bool {
   every link in links {
-    if tie_search.has_shortcut(ways, link) {
-      shown.has((link.before, link.after))
-        or makes(shortest, shortest_ways.from_start(ways.nodes, link.before), ways, link)
-    }
+    if tie_search.has_shortcut(ways, link) { covered.has((link.before, link.after)) }
   }
 }
 
@@ -157,14 +154,13 @@ proof fn no_move_is_left_out(
   start: StateId,
   intended: Size,
   paths: [List<StateId>],
-  shown: Set<(Id, Id)>,
+  covered: Set<(Id, Id)>,
 ) {
   claim every to_start: Distances {
     if measures_from(to_start, start, map)
         and ways.are_all_of(map, to_start, intended)
-        and paths.size > 0
-        and lists_all(paths, ways, shown)
-        and are_settled(ways.links, ways, paths[0], shown) {
+        and lists_all(paths, ways, covered)
+        and are_settled(ways.links, ways, covered) {
       is_whole(paths, map, start, to_start, intended)
     }
   } by {
