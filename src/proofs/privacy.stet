@@ -1,6 +1,6 @@
 // Proves that a player can't find out what other people's events were by sending their own. Nothing
 // but tests calls this code.
-part of attempts
+part of batches
 
 type Answer = accepted(Attempt) | refused(error.Error)
 

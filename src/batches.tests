@@ -1,30 +1,7 @@
 import server/saved_state
+import ./quotas { add_attempt }
 import ./scripts { events_of }
-import ./state { Revision }
-
-fn add_attempt(edit state: State, player: Str, revision: RevisionKey, event_count: Size) {
-  attempt = Attempt {
-    revision,
-    progress: Progress { state: "s", event_count },
-    started_at: Moment.epoch(),
-    last_heard_at: Moment.epoch(),
-  }
-
-  state.attempts.insert("{state.attempts.size()}", Private(player, attempt))
-}
-
-test "a revision takes 50,000 events from a player, and 500,000 in all" {
-  var state = State {}
-  full: RevisionKey = ("twelve", "r1")
-  add_attempt(edit state, "0", ("twelve", "r2"), 1)
-  for i in 0..20 { add_attempt(edit state, "{i % 10}", full, 25_000) }
-  check_quotas(state, "0", full)
-
-  add_attempt(edit state, "0", full, 1)
-  expect check_quotas(state, "0", full) fails error.Error { code: "player_full", .. }
-  expect check_quotas(state, "1", full) fails error.Error { code: "revision_full", .. }
-  check_quotas(state, "0", ("twelve", "r2"))
-}
+import ./state { Revision, RevisionKey }
 
 // What Bo is told when he sends a script to his attempt, after `own` events of his and `others` of
 // other people's. Only their counts are stored, which is how this gets near the limits.
@@ -42,7 +19,7 @@ fn answer_to_bo(script: Str, offset: Size, own: Size, others: Size) -> Text {
   bo = access.writer_for(saved_state.fake_tx("bo", Moment.epoch()))
   now = Moment.epoch()
   match answer_to(state, bo, "0", NewEvents { offset, events: events_of(script) }, now) {
-    :accepted(attempt) => "200 {json.encode(describe("0", "bo", attempt, now))}"
+    :accepted(attempt) => "200 {attempt}"
     :refused(refusal) => "{refusal.status} {refusal.client_code()}: {refusal.public_message()}"
   }
 }
