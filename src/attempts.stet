@@ -3,12 +3,14 @@ import error
 import json { Json }
 import server/http { Request, Response, SignedIn, Staff }
 import server/private_rows { Private }
+import server/store
 import server/verbs { Verbs }
 import ./access { Viewer }
 import ./batches { NewEvents }
 import ./paging { Page, Wanted }
 import ./play { Event, Outcome, Progress }
 import ./player_filter { Whose }
+import ./quotas
 import ./state { Attempt, database, Name, RevisionKey }
 
 pub fn add_routes(edit router: http.Router<Text>) {
@@ -68,7 +70,6 @@ fn Filter.keeps(self, attempt: Attempt) -> Bool {
   (@level is none or @level == level) and (@revision is none or @revision == revision)
 }
 
-// Lists the newest first.
 fn list(
   caller: SignedIn<Text>,
   request: Request,
@@ -78,42 +79,32 @@ fn list(
 ) -> Page<AttemptReply> {
   now = Clock.now()
   database.read(request, state => {
-    viewer = access.viewer_for(caller)
+    asked = ListRequest { viewer: access.viewer_for(caller), filter, whose, wanted, now }
 
     // A tester's own attempts are the only ones walked for them, whoever they ask about.
-    page = match viewer.only_player() else whose.player {
-      some(player) => state.attempts
-        .all_with_key(it => it.player, player)
-        .reversed()
-        .page(
-          wanted.from,
-          wanted.limit,
-          (id, row) => list_item(viewer, filter, whose, id, row, now),
-        )
-      none => state.attempts.all()
-        .reversed()
-        .page(
-          wanted.from,
-          wanted.limit,
-          (id, row) => list_item(viewer, filter, whose, id, row, now),
-        )
+    match asked.viewer.only_player() else whose.player {
+      some(player) => asked.page_of(state.attempts.all_with_key(it => it.player, player))
+      none => asked.page_of(state.attempts.all())
     }
-
-    Page { items: page.items, next: page.next }
   })
 }
 
-fn list_item(
-  viewer: Viewer,
-  filter: Filter,
-  whose: Whose,
-  id: Str,
-  stored: Private<Attempt>,
-  now: Moment,
-) -> AttemptReply? {
-  if not whose.includes(stored.owner) { return none }
-  attempt = try viewer.read(stored)
-  if filter.keeps(attempt) { describe(id, stored.owner, attempt, now) } else { none }
+type ListRequest { viewer: Viewer, filter: Filter, whose: Whose, wanted: Wanted, now: Moment }
+
+// Lists the newest first. It's generic because a walk's type says whether it goes by an index.
+fn ListRequest.page_of<Order: store.Order<Text, Private<Attempt>, store.InMemory>>(
+  self,
+  take rows: store.Iter<Text, Private<Attempt>, store.InMemory, Order>,
+) -> Page<AttemptReply> {
+  require not rows.has_started
+
+  page = rows.reversed().page(@wanted.from, @wanted.limit, (id, stored) => {
+    if not @whose.includes(stored.owner) { return none }
+    attempt = try @viewer.read(stored)
+    if @filter.keeps(attempt) { describe(id, stored.owner, attempt, @now) } else { none }
+  })
+
+  Page { items: page.items, next: page.next }
 }
 
 fn show(caller: SignedIn<Text>, request: Request, id: Str) -> AttemptReply {
@@ -146,21 +137,32 @@ fn show_events(caller: SignedIn<Text>, request: Request, id: Str) -> EventsReply
 
 fn add_events(caller: SignedIn<Text>, request: Request, id: Str, new: NewEvents) -> Response {
   error.check(not new.events.is_empty(), "a batch needs at least one event")
+  save_batch(caller, request, id, new) catch refusal {
+    if quotas.is_refusal(refusal) { save_cut_off(caller, id, new) }
+    if refusal.status == 507 { try_to_save_cut_off(caller, id, new) }
+    fail refusal
+  }
+}
+
+fn save_batch(caller: SignedIn<Text>, request: Request, id: Str, new: NewEvents) -> Response {
   database.write(request, caller, (state, tx) => {
     attempt = batches.record(edit state, access.writer_for(tx), id, new, tx.now)
     http.json_of(200, describe(id, tx.user_id, attempt, tx.now))
-  }) catch refusal {
-    // A write that's refused saves nothing, so this takes a change of its own.
-    is_server_full = refusal.status == 507
-    if is_server_full or refusal.client_code() is "player_full" | "revision_full" {
-      database.change(caller, (state, tx) => {
-        tx.allow_when_full()
-        batches.cut_off(edit state, access.writer_for(tx), id, new)
-      }) catch failure {
-        if not is_server_full { fail failure }
-      }
-    }
+  })
+}
 
-    fail refusal
-  }
+// A write that's refused saves nothing, so the cut-off takes a change of its own. If that fails
+// after a quota's refusal, the build is sent the failure. A 409 would tell it not to try again, and
+// silence would then make a give-up.
+fn save_cut_off(caller: SignedIn<Text>, id: Str, new: NewEvents) {
+  database.change(caller, (state, tx) => {
+    tx.allow_when_full()  // A server that had no room for the batch may use its reserve for this.
+    batches.cut_off(edit state, access.writer_for(tx), id, new)
+  })
+}
+
+// A full server may refuse even the cut-off. Its 507 already tells the build to send the batch
+// again, which tries this again too, so a second failure has nothing to add.
+fn try_to_save_cut_off(caller: SignedIn<Text>, id: Str, new: NewEvents) {
+  save_cut_off(caller, id, new) catch _ {}
 }

@@ -43,6 +43,9 @@ pub fn record(edit state: State, player: Viewer, id: Str, new: NewEvents, now: M
 
 // Notes that there was no room for a batch, unless it doesn't follow on. Another may have been
 // saved since, and a 507 doesn't show that this one was good.
+//
+// This marks a won attempt too, if the batch was the quit after its win. That does no harm, since
+// `Attempt.outcome` only heeds the mark while an attempt is being played.
 pub fn cut_off(edit state: State, player: Viewer, id: Str, new: NewEvents) {
   claim if succeeds and (old state).is_well_filed() { state.is_well_filed() }
   claim if succeeds { state.keeps_wins(old state) }

@@ -33,7 +33,7 @@ pub data Attempt {
   progress: Progress,
   started_at: Moment,
   last_heard_at: Moment,
-  is_cut_off: Bool = false,  // There was no room for the events that came next.
+  is_cut_off: Bool = false,  // There was no room for what came next, even if that was after a win.
 }
 
 pub fn Attempt.outcome(self, now: Moment) -> Outcome {
