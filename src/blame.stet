@@ -30,7 +30,7 @@ pub spec fn is_fair(charge: Charge, events: [Event], map: StateMap) -> Bool {
   move = Move { before, after: charge.reason.state }
   charge.event is some(at)
     and events.get(at) == :move(move)
-    and wrong_turns.is_real_wrong_turn(move, map)
+    and wrong_turns.is_defined_wrong_turn(move, map)
     and not (map.distance(before) is some(whole) and map.distance(move.after) == whole - 1)
 }
 
@@ -39,13 +39,13 @@ pub fn charge(events: [Event], start: StateId, map: StateMap) -> Charge {
   claim is_fair(result, events, map)
   claim (result.reason.before is not none) == (result.reason.kind is :strayed | :wandering)
 
-  last = events.find_last_where(is_real_move) else return on_state(:never_moved, start, none)
-  :move(last_move) = events[last] else panic("a real move is a move")
+  last = events.find_last_where(is_move_elsewhere) else return on_state(:never_moved, start, none)
+  :move(last_move) = events[last] else panic("a move elsewhere is a move")
   first = (events[..last].find_last_where(event => event is :restart) else -1) + 1
   last_try = events[first..=last]
 
   if map.distance(last_move.after) is not none {
-    return match wrong_turns.first_unescaped(last_try, map) {
+    return match wrong_turns.first_unescaped(last_try, start, map) {
       some((at, turn)) => on_move(:wandering, turn, first + at)
       none => on_state(:on_course, last_move.after, last)
     }
@@ -59,7 +59,8 @@ pub fn charge(events: [Event], start: StateId, map: StateMap) -> Charge {
   }
 }
 
-fn is_real_move(event: Event) -> Bool { event is :move(move) and move.after != move.before }
+// A move that changes nothing, such as bumping a wall, is never the last move.
+fn is_move_elsewhere(event: Event) -> Bool { event is :move(move) and move.after != move.before }
 
 // Whether this move or undo goes from a solvable state to an unproven one.
 fn leaves_known_ways(event: Event, map: StateMap) -> Bool {

@@ -58,8 +58,12 @@ pub spec fn has_no_repeat(path: [StateId]) -> Bool {
 pub fn without_loops(events: [Event], start: StateId) -> List<StateId> {
   claim result.first() == start and has_no_repeat(result)
 
-  var line = Line(start), path = Line(start)
+  var line = Line(start)
   for event in events { line.follow(event) }
+
+  // Closing a loop does to a path just what an undo does to a line. It goes back to a state that
+  // the path already has, and any other state is added.
+  var path = Line(start)
   for state in line.states {
     invariant path.states.first() == start
     invariant every later in 0..path.states.size {
@@ -73,14 +77,11 @@ pub fn without_loops(events: [Event], start: StateId) -> List<StateId> {
 }
 
 // For each event that added a state to the line, the position of any that cut it off again.
-// `events` begin at the start.
-pub fn cuts(events: [Event]) -> List<Int?> {
+pub fn cuts(events: [Event], start: StateId) -> List<Int?> {
   var found = List<Int?>.filled(events.size, none)
-  first = events.first_where(event => event is :move(_) | :undo(_))
-  some(:move(opening) | :undo(opening)) = first else return found
 
   // `added_at` has a position for each of the line's states after the start.
-  var line = Line(opening.before), added_at = List<Int>()
+  var line = Line(start), added_at = List<Int>()
   for at, event in events {
     line.follow(event)
     steps = line.states.size - 1

@@ -86,7 +86,7 @@ test "a reason is something that the other reports show, at least as often" (
       none => traffic.of_states(map.plays, "s")[reason.state].visits
       some(before) => {
         move = Move { before, after: reason.state }
-        (try wrong_turns.commonest(map.plays, map).first_where(turn => turn.move == move)).made
+        (try wrong_turns.commonest(map.plays, "s", map).first_where(turn => turn.move == move)).made
       }
     }
 

@@ -293,8 +293,8 @@ fn list_wrong_turns(
   whose: Whose,
   window: Window,
 ) -> Page<TurnReply> {
-  read_plays(caller, request, (level, revision), whose, (_, plays, map) => {
-    window.page(wrong_turns.commonest(plays, map), turn => describe_turn(map, turn))
+  read_plays(caller, request, (level, revision), whose, (design, plays, map) => {
+    window.page(wrong_turns.commonest(plays, design.start, map), turn => describe_turn(map, turn))
   })
 }
 
@@ -306,8 +306,8 @@ fn list_traps(
   whose: Whose,
   window: Window,
 ) -> Page<TurnReply> {
-  read_plays(caller, request, (level, revision), whose, (_, plays, map) => {
-    window.page(wrong_turns.traps(plays, map), turn => describe_turn(map, turn))
+  read_plays(caller, request, (level, revision), whose, (design, plays, map) => {
+    window.page(wrong_turns.traps(plays, design.start, map), turn => describe_turn(map, turn))
   })
 }
 

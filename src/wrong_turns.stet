@@ -22,10 +22,10 @@ pub fn WrongTurn.mean_wander(self) -> F64 { F64(@total_wander) / F64(@made.times
 
 // Lists the wrong turns in `plays`, beginning with the one that the most attempts made. `map` says
 // which moves are wrong, and may know ways to win that `plays` never took.
-pub fn commonest(plays: [Play], map: StateMap) -> List<WrongTurn> {
+pub fn commonest(plays: [Play], start: StateId, map: StateMap) -> List<WrongTurn> {
   var turns = Map<Move, WrongTurn>()
   for attempt, play in plays {
-    for wander in reverse wanders_in(play.events, play.outcome, map) {
+    for wander in wanders_in(play.events, play.outcome, start, map) {
       edit turn = turns.get_or_insert_by(wander.move, () => WrongTurn { move: wander.move })
       turn.made.add(attempt)
       turn.total_wander += wander.actions
@@ -38,26 +38,29 @@ pub fn commonest(plays: [Play], map: StateMap) -> List<WrongTurn> {
 }
 
 // Lists the wrong turns after which anyone wandered, beginning with the longest on average.
-pub fn traps(plays: [Play], map: StateMap) -> List<WrongTurn> {
-  commonest(plays, map).filter(turn => turn.total_wander > 0).sorted_by(turn => -turn.mean_wander())
+pub fn traps(plays: [Play], start: StateId, map: StateMap) -> List<WrongTurn> {
+  commonest(plays, start, map)
+    .filter(turn => turn.total_wander > 0)
+    .sorted_by(turn => -turn.mean_wander())
 }
 
-// README.md's words for a wrong turn, with NOTES.md's two exceptions.
-pub spec fn is_real_wrong_turn(move: Move, map: StateMap) -> Bool {
+// README.md's words for a wrong turn, with NOTES.md's two exceptions. Claims use this, and the code
+// uses `is_wrong_turn`, so that one slip can't change both.
+pub spec fn is_defined_wrong_turn(move: Move, map: StateMap) -> Bool {
   move.after != move.before
     and map.distance(move.before) is some(before)
     and if map.distance(move.after) is some(after) { after >= before and after > 0 } else { true }
 }
 
 // Finds the earliest wrong turn that would still have a player wandering, if they gave up after
-// `events`. Returns its position among those, and the move.
-pub fn first_unescaped(events: [Event], map: StateMap) -> (Int, Move)? {
+// `events`, which begin at `start`. Returns its position among those, and the move.
+pub fn first_unescaped(events: [Event], start: StateId, map: StateMap) -> (Int, Move)? {
   claim if result is some((at, move)) {
-    events.get(at) == :move(move) and is_real_wrong_turn(move, map)
+    events.get(at) == :move(move) and is_defined_wrong_turn(move, map)
   }
 
-  wanders = wanders_in(events, :gave_up, map)
-  earliest = try wanders.last_where(wander => wander.gave_up)
+  wanders = wanders_in(events, :gave_up, start, map)
+  earliest = try wanders.first_where(wander => wander.gave_up)
   (earliest.at, earliest.move)
 }
 
@@ -84,16 +87,21 @@ fn is_wrong_turn(move: Move, map: StateMap) -> Bool {
 // it and the way out of it.
 data Wander { at: Int, move: Move, actions: Size, gave_up: Bool }
 
-// Lists an attempt's wrong turns from last to first. Wanders overlap, so going backward is what
-// keeps this to one pass: it already knows where each could end.
-fn wanders_in(events: [Event], outcome: Outcome, map: StateMap) -> List<Wander> {
+// Lists an attempt's wrong turns in the order that they were made. Wanders overlap, so going
+// backward is what keeps this to one pass: it already knows where each could end.
+fn wanders_in(events: [Event], outcome: Outcome, start: StateId, map: StateMap) -> List<Wander> {
   claim every wander in result {
-    events.get(wander.at) == :move(wander.move) and is_real_wrong_turn(wander.move, map)
+    events.get(wander.at) == :move(wander.move) and is_defined_wrong_turn(wander.move, map)
   }
 
-  action_count = events.count(event => event is :move(_) | :undo(_) | :restart)
-  cut_at = lines.cuts(events)
-  var found = List<Wander>(), ahead = Ahead { end: action_count }
+  // A wander that nothing ends runs up to this position, just past the last action. Only a win or a
+  // quit can come later, and neither comes earlier, so the events of a wander are all actions.
+  last_action =
+    events.find_last_where(event => event is :move(_) | :undo(_) | :restart) else return []
+  end = last_action + 1
+
+  cut_at = lines.cuts(events, start)
+  var found = List<Wander>(), ahead = Ahead { end }
   for at, event in reverse events {
     match event {
       :move(move) => {
@@ -102,7 +110,7 @@ fn wanders_in(events: [Event], outcome: Outcome, map: StateMap) -> List<Wander> 
 
         back = ahead.arrivals.get(move.before) else ahead.end
         way_out = min(min(nearer, back), cut_at[at] else ahead.end)
-        gave_up = way_out == action_count and outcome is :gave_up
+        gave_up = way_out == end and outcome is :gave_up
         found.push(Wander { at, move, actions: way_out - at - 1, gave_up })
       }
       :undo(undo) => _ = ahead.arrive(at, undo.after, map.distance(undo.after))
@@ -111,6 +119,7 @@ fn wanders_in(events: [Event], outcome: Outcome, map: StateMap) -> List<Wander> 
     }
   }
 
+  found.reverse()
   found
 }
 

@@ -15,31 +15,31 @@ test "a slip that's undone at once is a wrong turn, but no trap" {
     "slip restart",
     "pit p quit",
   ]))
-  expect shown(commonest(map.plays, map)) == ["s>slip 3 0 0", "s>pit 2 4 1"]
-  expect shown(traps(map.plays, map)) == ["s>pit 2 4 1"]
-  expect traps(map.plays, map)[0].longest_wander == 3
-    and traps(map.plays, map)[0].mean_wander() == 2.0
+  expect shown(commonest(map.plays, "s", map)) == ["s>slip 3 0 0", "s>pit 2 4 1"]
+  expect shown(traps(map.plays, "s", map)) == ["s>pit 2 4 1"]
+  expect traps(map.plays, "s", map)[0].longest_wander == 3
+    and traps(map.plays, "s", map)[0].mean_wander() == 2.0
 }
 
 test "traps are ranked by their average wander" {
   map = StateMap(plays_of(["a win", "x p q", "x p q", "y p q r"]))
-  expect shown(traps(map.plays, map)) == ["s>y 1 3 0", "s>x 2 4 0"]
+  expect shown(traps(map.plays, "s", map)) == ["s>y 1 3 0", "s>x 2 4 0"]
 }
 
 test "a shortcut neither makes the intended way a trap, nor hides a trap along it" {
   map = StateMap(plays_of(["a b c d win", "d win", "a b pit p q quit"]))
-  expect shown(traps(map.plays, map)) == ["b>pit 1 2 1"]
+  expect shown(traps(map.plays, "s", map)) == ["b>pit 1 2 1"]
 }
 
 test "bumping a wall is no wrong turn, and nor is anything on a level that nobody has won" {
   map = StateMap(plays_of([each("s s a win", "a b c quit")]))
-  expect commonest(map.plays, map).is_empty()
+  expect commonest(map.plays, "s", map).is_empty()
 }
 
 test "only the given attempts are counted, though another's win makes their turn wrong" {
   counted = plays_of(["pit p quit"])
   map = StateMap(plays_of(["pit p q r restart slip undo:s a win"]) + counted)
-  expect shown(commonest(counted, map)) == ["s>pit 1 1 1"]
+  expect shown(commonest(counted, "s", map)) == ["s>pit 1 1 1"]
 }
 
 // Follows README.md's words, by playing forward from each move.
@@ -74,10 +74,10 @@ fn plain_wanders(play: Play, map: StateMap) -> List<Wander> {
 test "the one pass agrees with playing forward" (attempts: List<(List<Action>, Outcome)>) {
   map = StateMap(plays_of(["1 2 3 4 win"]) + generated_plays(attempts))
   for play in map.plays {
-    expect wanders_in(play.events, play.outcome, map).reversed() == plain_wanders(play, map)
+    expect wanders_in(play.events, play.outcome, "s", map) == plain_wanders(play, map)
   }
 
-  expect commonest(map.plays, map).all(turn => turn.gave_up <= turn.made.attempts)
+  expect commonest(map.plays, "s", map).all(turn => turn.gave_up <= turn.made.attempts)
 }
 
 // Generated moves soon put every state near a win, and then an undo seldom lands farther from one.
@@ -91,6 +91,6 @@ test "so does it for every short way on from a wrong turn near the win" {
   for script in scripts {
     map = StateMap(plays_of(["{script} quit", "a b c w win", "a b c x w win"]))
     play = map.plays[0]
-    expect wanders_in(play.events, play.outcome, map).reversed() == plain_wanders(play, map)
+    expect wanders_in(play.events, play.outcome, "s", map) == plain_wanders(play, map)
   }
 }
