@@ -7,6 +7,7 @@ import server/store
 import server/verbs { Verbs }
 import ./access { Viewer }
 import ./batches { NewEvents }
+import ./history
 import ./paging { Page, Wanted }
 import ./play { Event, Outcome, Progress }
 import ./player_filter { Whose }
@@ -131,7 +132,7 @@ fn show_events(caller: SignedIn<Text>, request: Request, id: Str) -> EventsReply
   database.read(request, state => {
     viewer = access.viewer_for(caller)
     (_, attempt) = access.attempt(state, viewer, id)
-    EventsReply { events: access.events(state, viewer, attempt.revision, id) }
+    EventsReply { events: history.events(state, viewer, attempt.revision, id) }
   })
 }
 

@@ -6,6 +6,7 @@ import server/http { Request, Staff }
 import server/verbs { Verbs }
 import ./access
 import ./blame { Kind }
+import ./history
 import ./paging { Page, Window }
 import ./play { Move, Play, StateId }
 import ./player_filter { Whose }
@@ -42,7 +43,7 @@ fn read_map<T: Copy + Owned>(
   now = Clock.now()
   database.read(request, state => {
     design = error.found(state.revisions.get(key))
-    report(design, access.map_of(state, access.designer(caller), key, now))
+    report(design, history.map_of(state, access.designer(caller), key, now))
   })
 }
 
