@@ -35,8 +35,8 @@ def refusal(revision, player):
 
 
 def fill_with_new_states(boss, testers):
-    """Each tester wins by a shortcut, and uses the rest of their quota on a long attempt, which only
-    the first gives up. Returns the revision, and the last tester's long attempt."""
+    """Each tester wins by a shortcut, and uses the rest of their quota on a long attempt, which
+    only the first gives up. Returns the revision, and the last tester's long attempt."""
     revision = Revision(boss, "new-states", INTENDED_MOVES)
     for number, tester in enumerate(testers):
         revision.play(tester, win_by(new_states(f"short{number}", 10_000)))
@@ -138,8 +138,8 @@ def check_many_long_shortcuts(boss, tester):
 
 
 def check_long_last_tries(boss, testers):
-    """Long loops from the start nearly fill a revision, so every state is solvable. Each tester gives
-    up one move from the end of theirs."""
+    """Long loops from the start nearly fill a revision, so every state is solvable. Each tester
+    gives up one move from the end of theirs."""
     revision = Revision(boss, "loops", INTENDED_MOVES)
     revision.play(boss, win_by(["s", "goal"]))
     expected = []

@@ -12,10 +12,11 @@ PASSWORD = "a long password"
 
 @contextmanager
 def serving(folder, log=subprocess.DEVNULL, **settings):
-    """Runs the server on the data in `folder`, with an admin named boss, and kills it at the end."""
-    settings.update(PORT=str(PORT), DATA=f"{folder}/data", ADMIN_NAME="boss", ADMIN_PASSWORD=PASSWORD)
+    """Runs the server on the data in `folder`, with boss as its admin, and kills it at the end."""
+    settings = dict(os.environ, PORT=str(PORT), DATA=f"{folder}/data", **settings)
+    settings.update(ADMIN_NAME="boss", ADMIN_PASSWORD=PASSWORD)
     program = os.path.abspath(os.environ.get("PROGRAM", "tmp/main"))
-    server = subprocess.Popen([program], env=os.environ | settings, stdout=subprocess.PIPE, stderr=log)
+    server = subprocess.Popen([program], env=settings, stdout=subprocess.PIPE, stderr=log)
     try:
         assert server.stdout.readline(), "the server didn't start"
         yield server
@@ -33,7 +34,7 @@ class Client:
         self.is_kept_alive = False
         self.headers = {"content-type": "application/json"}
         member = self.call("POST", "/login", {"name": name, "password": PASSWORD})
-        self.id = member["id"]
+        self.id, self.name = member["id"], name
         self.headers["authorization"] = f"Bearer {member['token']}"
 
     @contextmanager
@@ -62,8 +63,8 @@ class Client:
         return json.loads(text or "null")
 
     def timed(self, path, max_seconds, tries=1):
-        """Gets a path that has to come in time. Nothing is cached, so another try is only quicker if
-        the machine was busy."""
+        """Gets a path that has to come in time. Nothing is cached, so another try is only quicker
+        if the machine was busy."""
         for _ in range(tries):
             began = time.monotonic()
             status, text = self.fetch("GET", path)
