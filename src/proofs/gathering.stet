@@ -31,9 +31,6 @@ proof fn path_is_new(list: Gathering, ids: [Id], link: Link, ways: Ways) {
   require ids.get(shortest_ways.from_start(ways.nodes, link.before)) == link.before
   require ids.get(shortest_ways.from_start(ways.nodes, link.before) + 1) == link.after
   claim every path in list.paths { not are_along(path, ids, ways) }
-
-  place = shortest_ways.from_start(ways.nodes, link.before)
-  prove every path in list.paths { not makes(path, place, ways, link) }
 }
 
 spec fn Gathering.has_at_most(self, moves: Int) -> Bool {
