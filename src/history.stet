@@ -137,8 +137,16 @@ pub fn map_of(state: State, viewer: Viewer, revision: RevisionKey, now: Moment) 
 fn plays(state: State, viewer: Viewer, revision: RevisionKey, now: Moment) -> List<Play> {
   proved require viewer.rank >= Role.designer.rank
 
+  // `map_of` passes these two on. Without them, its proof is slow and unsteady.
+  claim has_each_attempt(result, state, revision, now)
+  claim if state.is_well_filed() {
+    every event: Event {
+      was_recorded(event, result) == was_played(event, state, revision)
+    }
+  }
+
   // Each has just the events that are filed under it, all of which the viewer may read. Unlike the
-  // claim of `map_of`, this doesn't need the state to be well filed.
+  // claim above, this doesn't need the state to be well filed.
   claim every play in result {
     every event: Event {
       play.events.has(event) == is_filed(event, state, viewer, revision, play.id)
@@ -172,16 +180,9 @@ fn plays(state: State, viewer: Viewer, revision: RevisionKey, now: Moment) -> Li
     })
   }
 
-  // These steps lead to the claims of `map_of`.
   prove every (id, _) in attempts { inside(state.attempts.row(id))?.revision == revision }
   prove every id: Text {
     if inside(state.attempts.row(id))?.revision == revision { attempts.map(row => row.0).has(id) }
-  }
-
-  prove if state.is_well_filed() {
-    every event: Event {
-      was_recorded(event, found) == was_played(event, state, revision)
-    }
   }
 
   found
